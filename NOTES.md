@@ -1,0 +1,22 @@
+# Notes
+
+## Open questions
+- **Is a short box on top of a long one supported?** Taken as no. A container stands on its corner
+  posts, and a long one has none at its middle. The same goes for a long box that is staggered over
+  two other long ones. A long box on two short ones is supported.
+- **Does every even bay exist?** Taken as yes, wherever the ship has both of its short slots and
+  they line up. A profile can't say that a bulkhead between bays 03 and 05 rules out bay 04.
+- **What has to come off the deck to reach a box in the hold?** Taken as what is straight above it,
+  and all that stands on a hatch cover over it, if the profile gives its covers.
+
+## Rules that must always hold
+1. A code is read as the place that it names: bay, row and tier, with odd rows to starboard. A code
+   that names no place on this ship is refused, and never skipped.
+2. A long box takes up both of its short bays. Any two boxes that need the same space are reported,
+   and no others.
+3. A box is reported as unsupported exactly when one of its ends has nothing to stand on.
+4. A box's neighbors are the boxes physically beside it, across the centerline too, whatever their
+   numbers.
+5. Once the boxes on a lifting list are off, nothing is left above the wanted box, and no box came
+   off that wasn't in the way.
+6. A lifting list never names a box before one that rests on it.
