@@ -1,0 +1,119 @@
+// The slots that a ship has, and whether a code names one of them.
+import ./codes { Code, TwoDigits, tier_step }
+
+pub table Level | words: Str {
+  hold          | "in the hold"
+  deck          | "on deck"
+}
+
+// The numbers from `first` to `last`, both included.
+pub data Span { first: TwoDigits, last: TwoDigits } where first <= last
+
+// A column of short slots, one above another.
+data Stack { level: Level, bay: Int, row: Int }
+
+// Every hold tier is below every deck tier, so a tier's number gives both its height and its level.
+pub type Ship {
+  stacks: Map<Stack, Span> = Map(),  // The tiers of each stack.
+  tiers: Map<Level, Span> = Map(),   // The lowest and highest tier of each level.
+}
+
+pub type BadStacks = even_bay | odd_tier | hold_not_below_deck | repeated(bay: Int, row: Int)
+
+pub BadStacks is Shown {
+  fn text(self) -> Text {
+    match self {
+      :even_bay => "give the short bays, which have odd numbers"
+      :odd_tier => "tiers have even numbers, from 02 up"
+      :hold_not_below_deck => "every hold tier has to be below every deck tier"
+      :repeated(bay, row) => "bay {bay.zero_pad(2)} row {row.zero_pad(2)} is already given"
+    }
+  }
+}
+
+// Why a code names no place on a ship.
+pub type Misfit = no_bay(Int) | no_slot(Int) | rows_out_of_line
+
+pub Misfit is Shown {
+  fn text(self) -> Text {
+    match self {
+      :no_bay(bay) => "the ship has no bay {bay.zero_pad(2)}"
+      :no_slot(bay) => "bay {bay.zero_pad(2)} has no slot in that row and tier"
+      :rows_out_of_line => "only one of its two bays has a center row, so their rows don't line up"
+    }
+  }
+}
+
+pub fn Ship.new() -> Ship { Ship {} }
+
+pub fn Ship.is_empty(self) -> Bool { @stacks.is_empty() }
+
+// Adds a stack of `tiers` for each of `rows` in each odd bay of `bays`.
+pub fn Ship.add_stacks(edit self, level: Level, bays: Span, rows: Span, tiers: Span) {
+  if bays.first % 2 == 0 or bays.last % 2 == 0 { fail BadStacks.even_bay }
+  if tiers.first == 0 or tiers.first % 2 == 1 or tiers.last % 2 == 1 { fail BadStacks.odd_tier }
+
+  is_out_of_order = match level {
+    :hold => @tiers.get(:deck) is some(deck) and tiers.last >= deck.first
+    :deck => @tiers.get(:hold) is some(hold) and tiers.first <= hold.last
+  }
+
+  if is_out_of_order { fail BadStacks.hold_not_below_deck }
+
+  known = @tiers.get(level) else tiers
+  @tiers[level] = Span { first: min(known.first, tiers.first), last: max(known.last, tiers.last) }
+
+  for bay in bays.first..=bays.last by 2 {
+    for row in rows.first..=rows.last {
+      stack = Stack { level, bay, row }
+      if @stacks.has(stack) { fail BadStacks.repeated(bay, row) }
+      @stacks[stack] = tiers
+    }
+  }
+}
+
+pub fn Ship.level_of(self, tier: Int) -> Level {
+  if @tiers.get(:deck) is some(deck) and tier >= deck.first { :deck } else { :hold }
+}
+
+fn Ship.stack_at(self, bay: Int, row: Int, tier: Int) -> Span? {
+  @stacks.get(Stack { level: @level_of(tier), bay, row })
+}
+
+fn Ship.has_slot(self, bay: Int, row: Int, tier: Int) -> Bool {
+  @stack_at(bay, row, tier) is some(tiers)
+    and tiers.first <= tier <= tiers.last
+    and tier % tier_step == 0
+}
+
+// A bay's hold and its deck can differ in this.
+fn Ship.has_center_row(self, bay: Int, level: Level) -> Bool {
+  @stacks.has(Stack { level, bay, row: 0 })
+}
+
+pub fn Ship.misfit(self, code: Code) -> Misfit? {
+  claim (result is none) == @fits(code)
+
+  if code.bay == 0 { return :no_bay(0) }
+
+  for bay in [code.fore_bay(), code.aft_bay()] {
+    if @has_slot(bay, code.row, code.tier) { continue }
+    return if @stacks.any((stack, _) => stack.bay == bay) { :no_slot(bay) } else { :no_bay(bay) }
+  }
+
+  level = @level_of(code.tier)
+  if @has_center_row(code.fore_bay(), level) != @has_center_row(code.aft_bay(), level) {
+    return :rows_out_of_line
+  }
+
+  none
+}
+
+// A box fits if the ship has a slot for each of its ends, and the two are in line.
+pub spec fn Ship.fits(self, code: Code) -> Bool {
+  level = @level_of(code.tier)
+  code.bay > 0
+    and @has_slot(code.fore_bay(), code.row, code.tier)
+    and @has_slot(code.aft_bay(), code.row, code.tier)
+    and @has_center_row(code.fore_bay(), level) == @has_center_row(code.aft_bay(), level)
+}
