@@ -1,0 +1,50 @@
+import ./codes { Code }
+
+fn read(text: Str) -> Ship { parse(text.lines().map(line => "{line}")) }
+
+fn refusal(text: Str) -> Text {
+  _ = read(text) catch e { return e.messages.join("\n") }
+  "accepted"
+}
+
+test "each line adds its stacks, and comments and blank lines are passed over" {
+  ship = read("""
+    # A barge
+    hold bays 01-03 rows 00-02 tiers 02-04
+
+    \tdeck  bays 03 rows 01 tiers 82  # one slot
+    """)
+  expect ship.misfit(Code { bay: 2, row: 2, tier: 4 }) is none
+  expect ship.misfit(Code { bay: 3, row: 1, tier: 82 }) is none
+  expect ship.misfit(Code { bay: 3, row: 2, tier: 82 }) == :no_slot(3)
+  expect ship.misfit(Code { bay: 1, row: 1, tier: 82 }) == :no_slot(1)
+}
+
+test "every bad line is reported, by its number" {
+  profile = """
+    hold bays 01-03 rows 00-02 tiers 02-04
+    # This line counts too.
+    hold bays 01-03 rows 00-02
+    hull bays 01-03 rows 00-02 tiers 02-04
+    deck bays 1-3 rows 00-02 tiers 82
+    deck bays 01- rows 00-02 tiers 82
+    deck bays 03-01 rows 00-02 tiers 82
+    deck bays 02 rows 00-02 tiers 82
+    deck bays 01 rows 00-02 tiers 81
+    deck bays 01 rows 00-02 tiers 04
+    hold bays 03 rows 02-04 tiers 06
+    """
+  expect refusal(profile) == """
+    line 3: expected a line like: hold bays 01-07 rows 00-04 tiers 02-08
+    line 4: expected hold or deck, not "hull"
+    line 5: expected two digits, not "1"
+    line 6: expected two digits, not ""
+    line 7: 03-01 has to begin with its lower number
+    line 8: give the short bays, which have odd numbers
+    line 9: tiers have even numbers, from 02 up
+    line 10: every hold tier has to be below every deck tier
+    line 11: bay 03 row 02 is already given
+    """
+}
+
+expect refusal("# nothing\n") == "the profile has no hold or deck line"
