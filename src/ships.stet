@@ -117,3 +117,9 @@ pub spec fn Ship.fits(self, code: Code) -> Bool {
     and @has_slot(code.aft_bay(), code.row, code.tier)
     and @has_center_row(code.fore_bay(), level) == @has_center_row(code.aft_bay(), level)
 }
+
+// Counts from 1 at the ship's lowest tier in the same level.
+pub fn Ship.tier_rank(self, tier: Int) -> Int {
+  tiers = @tiers.get(@level_of(tier)) else panic("only a tier that the ship has can be ranked")
+  (tier - tiers.first) / tier_step + 1
+}

@@ -1,0 +1,32 @@
+// Puts places into words.
+import ./codes { Code }
+import ./rows
+import ./stows { Stow }
+
+pub fn describe(stow: Stow, code: Code) -> Text {
+  tier = "{ordinal(stow.ship.tier_rank(code.tier))} tier {stow.ship.level_of(code.tier).words}"
+  "{code}: {length_and_bays(code)}, {row_words(code)}, {tier}"
+}
+
+fn length_and_bays(code: Code) -> Text {
+  if not code.is_long() { return "short box in bay {code.bay.zero_pad(2)}" }
+  "long box in bays {code.fore_bay().zero_pad(2)} and {code.aft_bay().zero_pad(2)}"
+}
+
+fn row_words(code: Code) -> Text {
+  side = rows.side_of(code.row) else return "center row"
+  "{ordinal(rows.rank(code.row))} row to {side.name}"
+}
+
+fn ordinal(number: Int) -> Text { "{number}{ordinal_suffix(number / 10 % 10, number % 10)}" }
+
+table ordinal_suffix(tens: Int, ones: Int) -> Str {
+  1 | _ => "th"
+  _ | 1 => "st"
+  _ | 2 => "nd"
+  _ | 3 => "rd"
+  _ | _ => "th"
+}
+
+expect [1, 2, 3, 4, 10, 11, 12, 13, 21, 42].map(ordinal).join(" ")
+  == "1st 2nd 3rd 4th 10th 11th 12th 13th 21st 42nd"
