@@ -58,6 +58,10 @@ pub spec fn fills(code: Code, bay: Int) -> Bool {
   if code.bay % 2 == 1 { bay == code.bay } else { bay == code.bay - 1 or bay == code.bay + 1 }
 }
 
+pub spec fn share_a_bay(a: Code, b: Code) -> Bool {
+  fills(b, a.fore_bay()) or fills(b, a.aft_bay())
+}
+
 pub proof fn ends_are_the_bays_filled(code: Code, bay: Int) {
   claim fills(code, bay) == (bay == code.fore_bay() or bay == code.aft_bay())
 }

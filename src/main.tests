@@ -15,15 +15,31 @@ fn with_tool(scene: fn()) {
 fn lines(texts: [Str]) -> Text { texts.map(text => "{text}\n").join("") }
 
 test "describe puts each position into words, in the order listed" with scenarios {
+  alone = "nothing to port, nothing to starboard"
   with_tool(() => {
     expect run_command("describe ship -", input: "060684 010002\n050304 # reefer\n010002")
       == CommandResult {
         stdout: lines([
-          "060684: long box in bays 05 and 07, 3rd row to port, 2nd tier on deck",
-          "010002: short box in bay 01, center row, 1st tier in the hold",
-          "050304: short box in bay 05, 2nd row to starboard, 2nd tier in the hold",
+          "060684: long box in bays 05 and 07, 3rd row to port, 2nd tier on deck; {alone}",
+          "010002: short box in bay 01, center row, 1st tier in the hold; {alone}",
+          "050304: short box in bay 05, 2nd row to starboard, 2nd tier in the hold; {alone}",
         ]),
       }
+  })
+}
+
+test "describe finds neighbors across the centerline, with or without a center row" with scenarios {
+  with_tool(() => {
+    output =
+      run_command("describe ship -", input: "020182 010282 030282 010102 010202 020002").stdout
+    expect output.lines().map(line => "{line[..6]}:{line.cut(';').1 else ""}") == [
+      "020182: 010282 and 030282 to port, nothing to starboard",
+      "010282: nothing to port, 020182 to starboard",
+      "030282: nothing to port, 020182 to starboard",
+      "010102: 020002 to port, nothing to starboard",
+      "010202: nothing to port, 020002 to starboard",
+      "020002: 010202 to port, 010102 to starboard",
+    ]
   })
 }
 

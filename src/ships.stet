@@ -1,5 +1,6 @@
 // The slots that a ship has, and whether a code names one of them.
 import ./codes { Code, TwoDigits, tier_step }
+import ./rows
 
 pub table Level | words: Str {
   hold          | "in the hold"
@@ -48,8 +49,8 @@ pub fn Ship.new() -> Ship { Ship {} }
 
 pub fn Ship.is_empty(self) -> Bool { @stacks.is_empty() }
 
-// Adds a stack of `tiers` for each of `rows` in each odd bay of `bays`.
-pub fn Ship.add_stacks(edit self, level: Level, bays: Span, rows: Span, tiers: Span) {
+// Adds a stack of `tiers` for each of `row_numbers` in each odd bay of `bays`.
+pub fn Ship.add_stacks(edit self, level: Level, bays: Span, row_numbers: Span, tiers: Span) {
   if bays.first % 2 == 0 or bays.last % 2 == 0 { fail BadStacks.even_bay }
   if tiers.first == 0 or tiers.first % 2 == 1 or tiers.last % 2 == 1 { fail BadStacks.odd_tier }
 
@@ -64,7 +65,7 @@ pub fn Ship.add_stacks(edit self, level: Level, bays: Span, rows: Span, tiers: S
   @tiers[level] = Span { first: min(known.first, tiers.first), last: max(known.last, tiers.last) }
 
   for bay in bays.first..=bays.last by 2 {
-    for row in rows.first..=rows.last {
+    for row in row_numbers.first..=row_numbers.last {
       stack = Stack { level, bay, row }
       if @stacks.has(stack) { fail BadStacks.repeated(bay, row) }
       @stacks[stack] = tiers
@@ -90,6 +91,13 @@ fn Ship.has_slot(self, bay: Int, row: Int, tier: Int) -> Bool {
 fn Ship.has_center_row(self, bay: Int, level: Level) -> Bool {
   @stacks.has(Stack { level, bay, row: 0 })
 }
+
+pub fn Ship.has_center_row_at(self, code: Code) -> Bool {
+  @has_center_row(code.fore_bay(), @level_of(code.tier))
+}
+
+// Where the box is across the ship, as `rows.offset` measures it.
+pub fn Ship.offset(self, code: Code) -> Int { rows.offset(code.row, @has_center_row_at(code)) }
 
 pub fn Ship.misfit(self, code: Code) -> Misfit? {
   claim (result is none) == @fits(code)

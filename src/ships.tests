@@ -33,15 +33,15 @@ test "a long box can't join two bays whose rows are half a box apart" {
 
 test "stacks that no ship could have are refused" {
   var ship = small_ship()
-  rows = span(1, 2)
-  expect ship.add_stacks(:hold, each(span(8, 9), span(7, 8)), rows, span(2, 4)) fails :even_bay
+  inner = span(1, 2)
+  expect ship.add_stacks(:hold, each(span(8, 9), span(7, 8)), inner, span(2, 4)) fails :even_bay
   expect ship.add_stacks(
     :hold,
     span(7, 7),
-    rows,
+    inner,
     each(span(0, 2), span(1, 2), span(2, 3)),
   ) fails :odd_tier
-  expect ship.add_stacks(:hold, span(7, 7), rows, span(2, 82)) fails :hold_not_below_deck
-  expect ship.add_stacks(:deck, span(7, 7), rows, span(6, 8)) fails :hold_not_below_deck
-  expect ship.add_stacks(:hold, span(5, 7), rows, span(8, 10)) fails :repeated(5, 1)
+  expect ship.add_stacks(:hold, span(7, 7), inner, span(2, 82)) fails :hold_not_below_deck
+  expect ship.add_stacks(:deck, span(7, 7), inner, span(6, 8)) fails :hold_not_below_deck
+  expect ship.add_stacks(:hold, span(5, 7), inner, span(8, 10)) fails :repeated(5, 1)
 }

@@ -1,11 +1,17 @@
 // Puts places into words.
 import ./codes { Code }
-import ./rows
+import ./rows { Side }
 import ./stows { Stow }
 
 pub fn describe(stow: Stow, code: Code) -> Text {
   tier = "{ordinal(stow.ship.tier_rank(code.tier))} tier {stow.ship.level_of(code.tier).words}"
-  "{code}: {length_and_bays(code)}, {row_words(code)}, {tier}"
+  sides = Side.all.map(side => neighbor_words(side, stow.neighbors(code, side))).join(", ")
+  "{code}: {length_and_bays(code)}, {row_words(code)}, {tier}; {sides}"
+}
+
+fn neighbor_words(side: Side, neighbors: [Code]) -> Text {
+  if neighbors.is_empty() { return "nothing to {side.name}" }
+  "{neighbors.map(code => "{code}").join(" and ")} to {side.name}"
 }
 
 fn length_and_bays(code: Code) -> Text {
