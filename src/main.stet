@@ -11,10 +11,12 @@ import ./wording
 // list of codes, or - for standard input.
 type Command =
   | describe(ship: cli.File, positions: cli.FileOrDash)  // say in words where each box is
+  | check(ship: cli.File, positions: cli.FileOrDash)     // report overlaps
 
 Command is cli.Cli
 
 const exit_ok: u8 = 0
+const exit_bad_stow: u8 = 1
 const exit_bad_input: u8 = 2
 const exit_output_lost: u8 = 3
 
@@ -58,9 +60,21 @@ fn describe(stow: Stow) -> u8 {
   exit_ok
 }
 
+fn check(stow: Stow) -> u8 {
+  problems = wording.problem_lines(stow)
+  if problems.is_empty() {
+    print_lines(["no problems in {stow.counts.size.with_noun("box", "boxes")}"])
+    return exit_ok
+  }
+
+  print_lines(problems)
+  exit_bad_stow
+}
+
 fn run(command: Command) -> u8 {
   match command {
     :describe(ship, positions) => describe(load(ship, positions))
+    :check(ship, positions) => check(load(ship, positions))
   }
 }
 

@@ -43,6 +43,28 @@ test "describe finds neighbors across the centerline, with or without a center r
   })
 }
 
+test "check passes boxes that only touch" with scenarios {
+  with_tool(() => {
+    expect run_command("check ship -", input: "020102 050102 070102 020002 060002 020104")
+      == CommandResult { stdout: "no problems in 6 boxes\n" }
+  })
+}
+
+test "check reports each overlap once" with scenarios {
+  with_tool(() => {
+    input = "030102 020102 010102  020202 040202  070002 070002 070002"
+    expect run_command("check ship -", input: input) == CommandResult {
+      exit_code: 1,
+      stdout: lines([
+        "overlap: 070002 is listed 3 times",
+        "overlap: 020102 and 030102 both take up bay 03",
+        "overlap: 010102 and 020102 both take up bay 01",
+        "overlap: 020202 and 040202 both take up bay 03",
+      ]),
+    }
+  })
+}
+
 test "a list may be empty, or come from a Windows editor" with scenarios {
   with_tool(() => {
     expect run_command("describe ship -", input: "") == CommandResult {}

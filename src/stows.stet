@@ -25,6 +25,8 @@ pub fn Stow.add(edit self, code: Code) {
 
 pub fn Stow.has(self, code: Code) -> Bool { @counts.has(code) }
 
+pub fn Stow.count(self, code: Code) -> Int { @counts.get(code) else 0 }
+
 // Returns the boxes in `row` and `tier` that share a short bay with `code`, from the bow aft.
 pub fn Stow.abreast(self, code: Code, row: TwoDigits, tier: TwoDigits) -> List<Code> {
   claim every other: Code {

@@ -1,5 +1,6 @@
-// Puts places into words.
+// Puts places and problems into words.
 import ./codes { Code }
+import ./problems { Overlap }
 import ./rows { Side }
 import ./stows { Stow }
 
@@ -22,6 +23,17 @@ fn length_and_bays(code: Code) -> Text {
 fn row_words(code: Code) -> Text {
   side = rows.side_of(code.row) else return "center row"
   "{ordinal(rows.rank(code.row))} row to {side.name}"
+}
+
+// Returns one line for each problem.
+pub fn problem_lines(stow: Stow) -> List<Text> {
+  problems.repeated(stow).map(code => "overlap: {code} is listed {stow.count(code)} times")
+    + problems.overlaps(stow).map(overlap_line)
+}
+
+fn overlap_line(overlap: Overlap) -> Text {
+  bay = overlap.fore.aft_bay()
+  "overlap: {overlap.fore} and {overlap.aft} both take up bay {bay.zero_pad(2)}"
 }
 
 fn ordinal(number: Int) -> Text { "{number}{ordinal_suffix(number / 10 % 10, number % 10)}" }
