@@ -53,6 +53,12 @@ pub fn Code.aft_bay(self) -> Int {
   if @is_long() { @bay + 1 } else { @bay }
 }
 
+pub type End = fore | aft
+
+pub fn Code.bay_at(self, end: End) -> Int {
+  if end == :fore { @fore_bay() } else { @aft_bay() }
+}
+
 // A short box fills its own odd bay, and a long one the odd bays on both sides of its number.
 pub spec fn fills(code: Code, bay: Int) -> Bool {
   if code.bay % 2 == 1 { bay == code.bay } else { bay == code.bay - 1 or bay == code.bay + 1 }

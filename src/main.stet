@@ -11,7 +11,7 @@ import ./wording
 // list of codes, or - for standard input.
 type Command =
   | describe(ship: cli.File, positions: cli.FileOrDash)  // say in words where each box is
-  | check(ship: cli.File, positions: cli.FileOrDash)     // report overlaps
+  | check(ship: cli.File, positions: cli.FileOrDash)     // report overlaps and unsupported boxes
 
 Command is cli.Cli
 

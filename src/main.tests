@@ -65,6 +65,39 @@ test "check reports each overlap once" with scenarios {
   })
 }
 
+test "a box may stand on the hull's flare, on deck over an empty hold, or on two short ones"
+    with scenarios {
+  with_tool(() => {
+    expect run_command("check ship -", input: "010304  020184 010182 030182 020186")
+      == CommandResult { stdout: "no problems in 5 boxes\n" }
+  })
+}
+
+test "check says which end of a box has nothing to stand on" with scenarios {
+  with_tool(() => {
+    input = """
+      010104 010106
+      010282 020284
+      020382 010384 030384
+      020482 060482 040484
+      020582 040584
+      """
+    expect run_command("check ship -", input: input) == CommandResult {
+      exit_code: 1,
+      stdout: lines([
+        "unsupported: 010104 has nothing under it",
+        "unsupported: 020284 has nothing under its aft end in bay 03",
+        "unsupported: 010384 has its aft end on the middle of 020382",
+        "unsupported: 030384 has its fore end on the middle of 020382",
+        "unsupported: 040484 has its fore end on the middle of 020482,"
+          + " and its aft end on the middle of 060482",
+        "unsupported: 040584 has its fore end on the middle of 020582,"
+          + " and nothing under its aft end in bay 05",
+      ]),
+    }
+  })
+}
+
 test "a list may be empty, or come from a Windows editor" with scenarios {
   with_tool(() => {
     expect run_command("describe ship -", input: "") == CommandResult {}

@@ -1,5 +1,5 @@
 // What can be wrong with a stow. Each kind is found in the order that the boxes were listed.
-import ./codes { Code, share_a_bay }
+import ./codes { Code, End, share_a_bay, tier_step }
 import ./stows { Stow }
 
 // Two boxes that need the same space. `fore` has the lower bay number.
@@ -36,4 +36,40 @@ spec fn overlaps_from_aft(stow: Stow, fore: Code, aft: Code) -> Bool {
     and fore.row == aft.row
     and fore.tier == aft.tier
     and share_a_bay(fore, aft)
+}
+
+// Why one end of a box isn't held up.
+pub type Gap = nothing_below | middle_of(Code)
+
+// A box stands on its corner posts, so each end needs the ship, or the same end of a box, under it.
+spec fn is_held_up(stow: Stow, code: Code, end: End) -> Bool {
+  stow.ship.is_bottom_slot(code.bay_at(end), code.row, code.tier) or any below, _ in stow.counts {
+    below.row == code.row and below.tier == code.tier - 2 and below.bay_at(end) == code.bay_at(end)
+  }
+}
+
+pub fn gap_under(stow: Stow, code: Code, end: End) -> Gap? {
+  require stow.has(code)
+  claim (result is none) == is_held_up(stow, code, end)
+
+  bay = code.bay_at(end)
+  if stow.ship.is_bottom_slot(bay, code.row, code.tier) { return none }
+
+  boxes_below = stow.abreast(code, code.row, code.tier - tier_step)
+  if boxes_below.any(below => below.bay_at(end) == bay) { return none }
+
+  long = boxes_below.first_where(below => below.fore_bay() <= bay <= below.aft_bay())
+    else return :nothing_below
+  :middle_of(long)
+}
+
+pub fn unsupported(stow: Stow) -> List<Code> {
+  claim every code: Code {
+    result.has(code)
+      == (stow.has(code) and not (is_held_up(stow, code, :fore) and is_held_up(stow, code, :aft)))
+  }
+
+  stow.counts.keys().filter(code => {
+    gap_under(stow, code, :fore) is not none or gap_under(stow, code, :aft) is not none
+  })
 }

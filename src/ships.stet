@@ -87,6 +87,11 @@ fn Ship.has_slot(self, bay: Int, row: Int, tier: Int) -> Bool {
     and tier % tier_step == 0
 }
 
+// Whether a box in this slot stands on the ship itself.
+pub fn Ship.is_bottom_slot(self, bay: Int, row: Int, tier: Int) -> Bool {
+  @stack_at(bay, row, tier) is some(tiers) and tier == tiers.first
+}
+
 // A bay's hold and its deck can differ in this.
 fn Ship.has_center_row(self, bay: Int, level: Level) -> Bool {
   @stacks.has(Stack { level, bay, row: 0 })

@@ -1,6 +1,6 @@
 // Puts places and problems into words.
-import ./codes { Code }
-import ./problems { Overlap }
+import ./codes { Code, End }
+import ./problems { Gap, Overlap }
 import ./rows { Side }
 import ./stows { Stow }
 
@@ -29,11 +29,28 @@ fn row_words(code: Code) -> Text {
 pub fn problem_lines(stow: Stow) -> List<Text> {
   problems.repeated(stow).map(code => "overlap: {code} is listed {stow.count(code)} times")
     + problems.overlaps(stow).map(overlap_line)
+    + problems.unsupported(stow).map(code => unsupported_line(stow, code))
 }
 
 fn overlap_line(overlap: Overlap) -> Text {
   bay = overlap.fore.aft_bay()
   "overlap: {overlap.fore} and {overlap.aft} both take up bay {bay.zero_pad(2)}"
+}
+
+fn unsupported_line(stow: Stow, code: Code) -> Text {
+  if End.all.all(end => problems.gap_under(stow, code, end) == :nothing_below) {
+    return "unsupported: {code} has nothing under it"
+  }
+
+  gaps = End.all.filter_map(end => gap_words(code, end, try problems.gap_under(stow, code, end)))
+  "unsupported: {code} has {gaps.join(", and ")}"
+}
+
+fn gap_words(code: Code, end: End, gap: Gap) -> Text {
+  match gap {
+    :nothing_below => "nothing under its {end.name} end in bay {code.bay_at(end).zero_pad(2)}"
+    :middle_of(below) => "its {end.name} end on the middle of {below}"
+  }
 }
 
 fn ordinal(number: Int) -> Text { "{number}{ordinal_suffix(number / 10 % 10, number % 10)}" }
