@@ -2,7 +2,9 @@
 import cli
 import io
 import system
+import ./codes { Code }
 import ./entries { BadFile }
+import ./lifts
 import ./profiles
 import ./stows { Stow }
 import ./wording
@@ -12,6 +14,8 @@ import ./wording
 type Command =
   | describe(ship: cli.File, positions: cli.FileOrDash)  // say in words where each box is
   | check(ship: cli.File, positions: cli.FileOrDash)     // report overlaps and unsupported boxes
+  // list the boxes to lift off to reach one
+  | lift(ship: cli.File, positions: cli.FileOrDash, code: Text)
 
 Command is cli.Cli
 
@@ -23,10 +27,12 @@ const exit_output_lost: u8 = 3
 // Ends the run, with lines for standard error.
 data Stop { exit_code: u8, messages: List<Text> }
 
+fn refuse(message: Str) -> Stop { Stop { exit_code: exit_bad_input, messages: [message] } }
+
 fn read_lines(path: Path?) -> List<Text> {
   var lines = List<Text>()
   io.reader_or_stdin(path).each_line(line => lines.push(line.utf8_lossy())) catch e {
-    fail Stop { exit_code: exit_bad_input, messages: ["{e.unquoted()}"] }
+    fail refuse("{e.unquoted()}")
   }
 
   lines
@@ -71,10 +77,25 @@ fn check(stow: Stow) -> u8 {
   exit_bad_stow
 }
 
+fn lift(stow: Stow, wanted: Code) -> u8 {
+  if not stow.has(wanted) { fail refuse(wording.not_on_board(stow, wanted)) }
+  print_lines(lifts.lifting_list(stow, wanted).map(code => "{code}"))
+
+  // A problem means that the list of positions is wrong somewhere, so a box may be missing above.
+  problem_count = wording.problem_lines(stow).size
+  if problem_count == 0 { return exit_ok }
+  warning = "don't rely on this list: check finds {problem_count.with_noun("problem", "problems")}"
+  fail Stop { exit_code: exit_bad_stow, messages: [warning] }
+}
+
 fn run(command: Command) -> u8 {
   match command {
     :describe(ship, positions) => describe(load(ship, positions))
     :check(ship, positions) => check(load(ship, positions))
+    :lift(ship, positions, digits) => {
+      wanted = Code.parse(digits) else fail refuse("expected six digits, not \"{digits}\"")
+      lift(load(ship, positions), wanted)
+    }
   }
 }
 

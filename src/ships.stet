@@ -1,4 +1,5 @@
 // The slots that a ship has, and whether a code names one of them.
+import ./blocks { Block }
 import ./codes { Code, TwoDigits, tier_step }
 import ./rows
 
@@ -103,6 +104,17 @@ pub fn Ship.has_center_row_at(self, code: Code) -> Bool {
 
 // Where the box is across the ship, as `rows.offset` measures it.
 pub fn Ship.offset(self, code: Code) -> Int { rows.offset(code.row, @has_center_row_at(code)) }
+
+pub fn Ship.block_of(self, code: Code) -> Block {
+  Block {
+    code,
+    height: code.tier,
+    fore_bay: code.fore_bay(),
+    aft_bay: code.aft_bay(),
+    port_edge: @offset(code) - rows.box_width / 2,
+    starboard_edge: @offset(code) + rows.box_width / 2,
+  }
+}
 
 pub fn Ship.misfit(self, code: Code) -> Misfit? {
   claim (result is none) == @fits(code)

@@ -12,8 +12,10 @@ pub fn describe(stow: Stow, code: Code) -> Text {
 
 fn neighbor_words(side: Side, neighbors: [Code]) -> Text {
   if neighbors.is_empty() { return "nothing to {side.name}" }
-  "{neighbors.map(code => "{code}").join(" and ")} to {side.name}"
+  "{code_words(neighbors)} to {side.name}"
 }
+
+fn code_words(boxes: [Code]) -> Text { boxes.map(code => "{code}").join(" and ") }
 
 fn length_and_bays(code: Code) -> Text {
   if not code.is_long() { return "short box in bay {code.bay.zero_pad(2)}" }
@@ -23,6 +25,15 @@ fn length_and_bays(code: Code) -> Text {
 fn row_words(code: Code) -> Text {
   side = rows.side_of(code.row) else return "center row"
   "{ordinal(rows.rank(code.row))} row to {side.name}"
+}
+
+// Says that a code isn't listed, and what's in its place, since 01 is easily given for 02.
+pub fn not_on_board(stow: Stow, code: Code) -> Text {
+  if stow.ship.misfit(code) is some(misfit) { return "{code}: {misfit}" }
+
+  others = stow.abreast(code, code.row, code.tier)
+  if others.is_empty() { return "{code} isn't in the list of positions" }
+  "{code} isn't in the list of positions, but its space is taken by {code_words(others)}"
 }
 
 // Returns one line for each problem.

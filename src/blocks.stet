@@ -1,0 +1,67 @@
+// The room that things take up on board, and which of them are in the way of lifting another.
+import ./codes { Code }
+
+// A rectangle as seen from above, at a height that's measured in tier numbers.
+pub data Block {
+  code: Code,
+  height: Int,
+  fore_bay: Int,  // The first and last short bays that it fills.
+  aft_bay: Int,
+  port_edge: Int,  // Its two sides, as `rows.offset` measures them.
+  starboard_edge: Int,
+}
+
+// Whether lifting `lower` straight up would hit this block.
+pub fn Block.is_above(self, lower: Block) -> Bool {
+  @height > lower.height
+    and @fore_bay <= lower.aft_bay
+    and lower.fore_bay <= @aft_bay
+    and @port_edge < lower.starboard_edge
+    and lower.port_edge < @starboard_edge
+}
+
+// Whether this block is wholly over `lower`, so that whatever is above it is above `lower` too.
+fn Block.is_within(self, lower: Block) -> Bool {
+  @height >= lower.height
+    and lower.fore_bay <= @fore_bay
+    and @aft_bay <= lower.aft_bay
+    and lower.port_edge <= @port_edge
+    and @starboard_edge <= lower.starboard_edge
+}
+
+pub spec fn is_in_the_way(block: Block, wanted: Block, lifted: [Block]) -> Bool {
+  block.is_above(wanted) or any other in lifted { block.is_above(other) }
+}
+
+// Returns the blocks that are above `wanted`, or above another of those, from the bottom up.
+pub fn in_the_way(blocks: [Block], wanted: Block) -> List<Block> {
+  claim every block: Block {
+    result.has(block) == (blocks.has(block) and is_in_the_way(block, wanted, result))
+  }
+
+  // Each block is compared only with those that made the cleared space wider. On a large ship they
+  // are far fewer than all that are lifted.
+  var lifted = List<Block>(), wideners: List<Block> = [wanted]
+  rising = blocks.sorted_by(block => block.height)
+  for at, block in rising {
+    invariant wideners.has(wanted)
+    invariant every lower in wideners { lower == wanted or lifted.has(lower) }
+    invariant every other in lifted {
+      any lower in wideners { other.is_within(lower) }
+    }
+
+    invariant every other in lifted {
+      rising[..at].has(other) and is_in_the_way(other, wanted, lifted)
+    }
+
+    invariant every other in rising[..at] {
+      if is_in_the_way(other, wanted, lifted) { lifted.has(other) }
+    }
+
+    if not wideners.any(lower => block.is_above(lower)) { continue }
+    if not wideners.any(lower => block.is_within(lower)) { wideners.push(block) }
+    lifted.push(block)
+  }
+
+  lifted
+}
