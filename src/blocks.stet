@@ -3,7 +3,7 @@ import ./codes { Code }
 
 // A rectangle as seen from above, at a height that's measured in tier numbers.
 pub data Block {
-  code: Code,
+  code: Code?,  // A hatch cover has none.
   height: Int,
   fore_bay: Int,  // The first and last short bays that it fills.
   aft_bay: Int,

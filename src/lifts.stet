@@ -10,8 +10,9 @@ pub fn lifting_list(stow: Stow, wanted: Code) -> List<Code> {
     every later in first..result.size { result[later].tier <= result[first].tier }
   }
 
-  on_board = stow.counts.keys().map(code => stow.ship.block_of(code))
+  // A hatch cover is lifted like a box, so all that stands on it has to come off too.
+  on_board = stow.counts.keys().map(code => stow.ship.block_of(code)) + stow.ship.covers
   blocks.in_the_way(on_board, stow.ship.block_of(wanted))
-    .map(block => block.code)
+    .filter_map(block => block.code)
     .sorted_by(code => (-code.tier, code.bay, code.row))
 }

@@ -114,6 +114,26 @@ test "lift clears both deck rows that straddle a hold row, and all that's on the
   })
 }
 
+test "lift clears the hatch covers over a box in the hold, and no others" with scenarios {
+  with_tool(() => {
+    scenarios.write_file(
+      "covered",
+      """
+        {profile}
+        cover bays 01-03 from row 06 to row 02
+        cover bays 01-03 from row 05 to row 01
+        cover bays 05-07 from row 06 to row 05
+        """,
+    )
+    scenarios.write_file("list", "010002 010102 010104 020682 030582 030584 010382 050182")
+    expect run_command("lift covered list 010102")
+      == CommandResult { stdout: lines(["030584", "010382", "030582", "010104"]) }
+    expect run_command("lift covered list 010002")
+      == CommandResult { stdout: lines(["030584", "010382", "020682", "030582"]) }
+    expect run_command("lift covered list 010382") == CommandResult {}
+  })
+}
+
 test "lift warns when the stow has problems" with scenarios {
   with_tool(() => {
     expect run_command("lift ship - 010182", input: "010182 010186 010186") == CommandResult {

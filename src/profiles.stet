@@ -1,31 +1,40 @@
 // Reads a ship profile. README.md describes the format.
 import ./codes { TwoDigits }
-import ./entries { BadEntry, BadFile }
-import ./ships { Level, Ship, Span }
+import ./entries { BadEntry, BadFile, Entry }
+import ./ships { BadLayout, Level, Ship, Span }
+
+const stacks_usage = "expected a line like: hold bays 01-07 rows 00-04 tiers 02-08"
+const cover_usage = "expected a line like: cover bays 01-03 from row 04 to row 03"
 
 pub fn parse(lines: [Text]) -> Ship {
+  all = entries.split(lines)
   var ship = Ship.new()
-  entries.read_each(entries.split(lines), words => add_stacks(edit ship, words))
+  entries.read_each(all.filter(entry => not is_cover(entry)), words => add_stacks(edit ship, words))
   if ship.is_empty() {
     fail BadFile { messages: ["the profile has no hold or deck line"] }
   }
 
+  // Covers are measured by the deck's rows, so they're read last, wherever they're written.
+  entries.read_each(all.filter(is_cover), words => add_cover(edit ship, words))
   ship
 }
 
-const stacks_usage = "expected a line like: hold bays 01-07 rows 00-04 tiers 02-08"
+fn is_cover(entry: Entry) -> Bool { entry.words is ["cover", ..] }
 
 fn add_stacks(edit ship: Ship, words: [Str]) {
   [name, "bays", bays, "rows", rows, "tiers", tiers] = words
     else fail BadEntry { message: stacks_usage }
   level = Level.from_name(name)
-    else fail BadEntry { message: "expected hold or deck, not \"{name}\"" }
-  ship.add_stacks(
-    level,
-    parse_span(bays),
-    parse_span(rows),
-    parse_span(tiers),
-  ) catch ships.BadStacks(e) {
+    else fail BadEntry { message: "expected hold, deck or cover, not \"{name}\"" }
+  ship.add_stacks(level, parse_span(bays), parse_span(rows), parse_span(tiers)) catch BadLayout(e) {
+    fail BadEntry { message: "{e}" }
+  }
+}
+
+fn add_cover(edit ship: Ship, words: [Str]) {
+  [_, "bays", bays, "from", "row", from, "to", "row", to] = words
+    else fail BadEntry { message: cover_usage }
+  ship.add_cover(parse_span(bays), parse_number(from), parse_number(to)) catch BadLayout(e) {
     fail BadEntry { message: "{e}" }
   }
 }

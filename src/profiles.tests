@@ -36,7 +36,7 @@ test "every bad line is reported, by its number" {
     """
   expect refusal(profile) == """
     line 3: expected a line like: hold bays 01-07 rows 00-04 tiers 02-08
-    line 4: expected hold or deck, not "hull"
+    line 4: expected hold, deck or cover, not "hull"
     line 5: expected two digits, not "1"
     line 6: expected two digits, not ""
     line 7: 03-01 has to begin with its lower number
@@ -44,6 +44,24 @@ test "every bad line is reported, by its number" {
     line 9: tiers have even numbers, from 02 up
     line 10: every hold tier has to be below every deck tier
     line 11: bay 03 row 02 is already given
+    """
+}
+
+test "a cover has to lie under rows that the deck has" {
+  profile = """
+    cover bays 01-03 from row 02 to row 01
+    deck bays 01-05 rows 01-02 tiers 82
+    deck bays 05 rows 00 tiers 82
+    cover bays 01-03 rows 01-02
+    cover bays 02 from row 02 to row 01
+    cover bays 01-03 from row 02 to row 03
+    cover bays 03-05 from row 02 to row 01
+    """
+  expect refusal(profile) == """
+    line 4: expected a line like: cover bays 01-03 from row 04 to row 03
+    line 5: give the short bays, which have odd numbers
+    line 6: bay 01 has no row 03 on deck
+    line 7: only some of the cover's bays have a center row on deck
     """
 }
 

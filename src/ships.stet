@@ -16,19 +16,29 @@ data Stack { level: Level, bay: Int, row: Int }
 
 // Every hold tier is below every deck tier, so a tier's number gives both its height and its level.
 pub type Ship {
-  stacks: Map<Stack, Span> = Map(),  // The tiers of each stack.
-  tiers: Map<Level, Span> = Map(),   // The lowest and highest tier of each level.
+  stacks: Map<Stack, Span> = Map(),       // The tiers of each stack.
+  tiers: Map<Level, Span> = Map(),        // The lowest and highest tier of each level.
+  pub readonly covers: List<Block> = [],  // The hatch covers.
 }
+  claim every cover in @covers { cover.code is none }
 
-pub type BadStacks = even_bay | odd_tier | hold_not_below_deck | repeated(bay: Int, row: Int)
+pub type BadLayout =
+  | even_bay
+  | odd_tier
+  | hold_not_below_deck
+  | repeated(bay: Int, row: Int)
+  | no_deck_row(bay: Int, row: Int)
+  | cover_out_of_line
 
-pub BadStacks is Shown {
+pub BadLayout is Shown {
   fn text(self) -> Text {
     match self {
       :even_bay => "give the short bays, which have odd numbers"
       :odd_tier => "tiers have even numbers, from 02 up"
       :hold_not_below_deck => "every hold tier has to be below every deck tier"
       :repeated(bay, row) => "bay {bay.zero_pad(2)} row {row.zero_pad(2)} is already given"
+      :no_deck_row(bay, row) => "bay {bay.zero_pad(2)} has no row {row.zero_pad(2)} on deck"
+      :cover_out_of_line => "only some of the cover's bays have a center row on deck"
     }
   }
 }
@@ -50,17 +60,21 @@ pub fn Ship.new() -> Ship { Ship {} }
 
 pub fn Ship.is_empty(self) -> Bool { @stacks.is_empty() }
 
+fn are_short_bays(bays: Span) -> Bool { bays.first % 2 == 1 and bays.last % 2 == 1 }
+
 // Adds a stack of `tiers` for each of `row_numbers` in each odd bay of `bays`.
 pub fn Ship.add_stacks(edit self, level: Level, bays: Span, row_numbers: Span, tiers: Span) {
-  if bays.first % 2 == 0 or bays.last % 2 == 0 { fail BadStacks.even_bay }
-  if tiers.first == 0 or tiers.first % 2 == 1 or tiers.last % 2 == 1 { fail BadStacks.odd_tier }
+  require @covers.is_empty()  // A new stack could move the rows that a cover was measured by.
+
+  if not are_short_bays(bays) { fail BadLayout.even_bay }
+  if tiers.first == 0 or tiers.first % 2 == 1 or tiers.last % 2 == 1 { fail BadLayout.odd_tier }
 
   is_out_of_order = match level {
     :hold => @tiers.get(:deck) is some(deck) and tiers.last >= deck.first
     :deck => @tiers.get(:hold) is some(hold) and tiers.first <= hold.last
   }
 
-  if is_out_of_order { fail BadStacks.hold_not_below_deck }
+  if is_out_of_order { fail BadLayout.hold_not_below_deck }
 
   known = @tiers.get(level) else tiers
   @tiers[level] = Span { first: min(known.first, tiers.first), last: max(known.last, tiers.last) }
@@ -68,10 +82,36 @@ pub fn Ship.add_stacks(edit self, level: Level, bays: Span, row_numbers: Span, t
   for bay in bays.first..=bays.last by 2 {
     for row in row_numbers.first..=row_numbers.last {
       stack = Stack { level, bay, row }
-      if @stacks.has(stack) { fail BadStacks.repeated(bay, row) }
+      if @stacks.has(stack) { fail BadLayout.repeated(bay, row) }
       @stacks[stack] = tiers
     }
   }
+}
+
+// Adds a hatch cover that lies under two deck rows and all that are physically between them.
+pub fn Ship.add_cover(edit self, bays: Span, from_row: TwoDigits, to_row: TwoDigits) {
+  if not are_short_bays(bays) { fail BadLayout.even_bay }
+
+  has_center_row = @has_center_row(bays.first, :deck)
+  for bay in bays.first..=bays.last by 2 {
+    for row in [from_row, to_row] {
+      if not @stacks.has(Stack { level: :deck, bay, row }) { fail BadLayout.no_deck_row(bay, row) }
+    }
+
+    if @has_center_row(bay, :deck) != has_center_row { fail BadLayout.cover_out_of_line }
+  }
+
+  deck = @tiers.get(:deck) else panic("a ship with a deck stack has deck tiers")
+  from = rows.offset(from_row, has_center_row)
+  to = rows.offset(to_row, has_center_row)
+  @covers.push(Block {
+    code: none,
+    height: deck.first - 1,
+    fore_bay: bays.first,
+    aft_bay: bays.last,
+    port_edge: min(from, to) - rows.box_width / 2,
+    starboard_edge: max(from, to) + rows.box_width / 2,
+  })
 }
 
 pub fn Ship.level_of(self, tier: Int) -> Level {
