@@ -1,6 +1,7 @@
 // Which boxes to lift off to reach one, and in what order.
-import ./blocks
-import ./codes { Code }
+import ./blocks { Block }
+import ./codes { Code, share_a_bay }
+import ./ships { Ship }
 import ./stows { Stow }
 
 // Returns the boxes to lift off, a tier at a time from the top, and within a tier by code.
@@ -10,9 +11,91 @@ pub fn lifting_list(stow: Stow, wanted: Code) -> List<Code> {
     every later in first..result.size { result[later].tier <= result[first].tier }
   }
 
+  // Nothing that stays on board pins down the wanted box, or a box that's lifted.
+  claim every code, _ in stow.counts {
+    if pins_any(stow.ship, code, wanted, result) { result.has(code) }
+  }
+
+  // No box is lifted without need.
+  claim every code in result { stow.has(code) and pins_any(stow.ship, code, wanted, result) }
+
   // A hatch cover is lifted like a box, so all that stands on it has to come off too.
-  on_board = stow.counts.keys().map(code => stow.ship.block_of(code)) + stow.ship.covers
-  blocks.in_the_way(on_board, stow.ship.block_of(wanted))
-    .filter_map(block => block.code)
-    .sorted_by(code => (-code.tier, code.bay, code.row))
+  lifted = blocks.in_the_way(blocks_on_board(stow), stow.ship.block_of(wanted))
+  list = codes_in_order(lifted)
+
+  prove every block in lifted {
+    stow.ship.covers.has(block)
+      or (block.code is some(code)
+        and list.has(code)
+        and stow.has(code)
+        and block == stow.ship.block_of(code))
+  }
+
+  prove every code in list { stow.has(code) and lifted.has(stow.ship.block_of(code)) }
+  prove every code, _ in stow.counts {
+    if pins_any(stow.ship, code, wanted, list) { list.has(code) }
+  } by {
+    nothing_is_left(stow, wanted, lifted, list, code)
+  }
+
+  prove every code in list { pins_any(stow.ship, code, wanted, list) } by {
+    is_needed(stow, wanted, lifted, list, code)
+  }
+
+  list
+}
+
+fn blocks_on_board(stow: Stow) -> List<Block> {
+  claim every block: Block { result.has(block) == is_on_board(stow, block) }
+
+  stow.counts.keys().map(code => stow.ship.block_of(code)) + stow.ship.covers
+}
+
+spec fn is_on_board(stow: Stow, block: Block) -> Bool {
+  if block.code is some(code) {
+    stow.has(code) and block == stow.ship.block_of(code)
+  } else {
+    stow.ship.covers.has(block)
+  }
+}
+
+fn codes_in_order(lifted: [Block]) -> List<Code> {
+  claim every code: Code {
+    result.has(code) == any block in lifted { block.code == code }
+  }
+
+  lifted.filter_map(block => block.code).sorted_by(code => (-code.tier, code.bay, code.row))
+}
+
+// One box pins another down if it's over any part of it, or over a hatch cover that is.
+spec fn pins(ship: Ship, upper: Code, lower: Code) -> Bool {
+  is_over = upper.tier > lower.tier
+    and share_a_bay(upper, lower)
+    and -2 < ship.offset(upper) - ship.offset(lower) < 2
+  is_over or any cover in ship.covers {
+    ship.block_of(upper).is_above(cover) and cover.is_above(ship.block_of(lower))
+  }
+}
+
+spec fn pins_any(ship: Ship, upper: Code, wanted: Code, lifted: [Code]) -> Bool {
+  pins(ship, upper, wanted) or any lower in lifted { pins(ship, upper, lower) }
+}
+
+// `lifted` is what `in_the_way` returns, and `list` has its boxes.
+spec fn is_answer(stow: Stow, wanted: Code, lifted: [Block], list: [Code]) -> Bool {
+  (every block: Block {
+    lifted.has(block)
+      == (is_on_board(stow, block)
+        and blocks.is_in_the_way(block, stow.ship.block_of(wanted), lifted))
+  }) and every code: Code { list.has(code) == lifted.has(stow.ship.block_of(code)) }
+}
+
+proof fn nothing_is_left(stow: Stow, wanted: Code, lifted: [Block], list: [Code], code: Code) {
+  require is_answer(stow, wanted, lifted, list), stow.has(code)
+  claim if pins_any(stow.ship, code, wanted, list) { list.has(code) }
+}
+
+proof fn is_needed(stow: Stow, wanted: Code, lifted: [Block], list: [Code], code: Code) {
+  require is_answer(stow, wanted, lifted, list), list.has(code)
+  claim pins_any(stow.ship, code, wanted, list)
 }

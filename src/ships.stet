@@ -20,7 +20,9 @@ pub type Ship {
   tiers: Map<Level, Span> = Map(),        // The lowest and highest tier of each level.
   pub readonly covers: List<Block> = [],  // The hatch covers.
 }
-  claim every cover in @covers { cover.code is none }
+  claim every cover in @covers {
+    cover.code is none and @tiers.get(:deck) is some(deck) and cover.height == deck.first - 1
+  }
 
 pub type BadLayout =
   | even_bay
