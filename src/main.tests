@@ -1,5 +1,6 @@
 // These tests run the real main on a simulated machine.
 import server/scenarios { CommandResult, run_command, start_command }
+import ./model
 
 // The hold has a center row and the deck has none, so their rows are half a box apart.
 const profile = """
@@ -202,4 +203,71 @@ test "a reader that goes away ends the tool with 141" with scenarios {
     process.close_output()
     expect process.wait_for_exit(1m) == 141
   })
+}
+
+// Runs `scene` with the files "ship" and "list", and gives it the different boxes in the list.
+fn with_stow(design: model.Design, drawn: [model.Box], scene: fn([model.Box])) {
+  boxes = Set.of(drawn.filter(box => design.has_room_for(box))).keys()
+  with_tool(() => {
+    scenarios.write_file("ship", design.profile())
+    scenarios.write_file("list", codes_of(boxes).join("\n"))
+    scene(boxes)
+  })
+}
+
+fn codes_of(boxes: [model.Box]) -> List<Text> { boxes.map(box => box.code()) }
+
+// The six-digit words in a line.
+fn codes_in(line: Str) -> List<Text> {
+  line.words()
+    .filter(word => word.size == 6 and word.parse_digits(10) is not none)
+    .map(word => "{word}")
+}
+
+test "describe agrees with the model on neighbors" (design: model.Design, drawn: List<model.Box>)
+    with scenarios {
+  with_stow(design, drawn, boxes => {
+    output = run_command("describe ship list").stdout
+    expect output.lines().size == boxes.size
+    for at, line in output.lines() {
+      (_, some(sides)) = line.cut(';') else panic("a description ends with its neighbors")
+      expected = [-2, 2].map(strips => {
+        codes_of(boxes.filter(other => design.would_hit(boxes[at], other, strips))).sorted()
+      })
+
+      expect sides.split(',').map(codes_in) == expected
+    }
+  })
+}
+
+test "check agrees with the model" (design: model.Design, drawn: List<model.Box>) with scenarios {
+  with_stow(design, drawn, boxes => {
+    var expected = List<Text>()
+    for box in boxes {
+      if not model.is_supported(boxes, box) { expected.push("unsupported: {box.code()}") }
+      for other in boxes {
+        if box.code() < other.code() and design.would_hit(box, other, 0) {
+          expected.push("overlap: {box.code()} and {other.code()}")
+        }
+      }
+    }
+
+    run = run_command("check ship list")
+    expect run.exit_code == if expected.is_empty() { 0 } else { 1 }
+    if expected.is_empty() { return }
+
+    reported = run.stdout.lines().map(line => "{line.cut_text(" has ").0.cut_text(" both ").0}")
+    expect reported.sorted() == expected.sorted()
+  })
+}
+
+test "lift agrees with the model" (design: model.Design, drawn: List<model.Box>) with scenarios {
+  with_stow(
+    design,
+    drawn,
+    boxes => for wanted in boxes.first_items(4) {
+      expected = codes_of(design.to_lift(boxes, wanted)).map(code => "{code}\n").join("")
+      expect run_command("lift ship list {wanted.code()}").stdout == expected
+    },
+  )
 }
