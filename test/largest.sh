@@ -1,0 +1,43 @@
+#!/bin/sh
+# Runs each command on the largest ship that six digits can number.
+set -eu
+
+cat > ship <<END
+hold bays 01-99 rows 00-99 tiers 02-48
+deck bays 01-99 rows 00-99 tiers 50-98
+cover bays 01-49 from row 98 to row 99
+END
+
+# Prints a code for every row and tier, in each bay from 01 to 99 by the given step.
+fill() {
+  awk -v step="$1" 'BEGIN {
+    for (bay = 1; bay <= 99; bay += step)
+      for (row = 0; row <= 99; row++)
+        for (tier = 2; tier <= 98; tier += 2) printf "%02d%02d%02d\n", bay, row, tier
+  }'
+}
+
+# Runs the program, and checks its exit code and how many lines it prints.
+expect_lines() {
+  expected="exit $1, $2 lines"
+  shift 2
+  code=0
+  "$PROGRAM" "$@" > out 2> err || code=$?
+  actual="exit $code, $(($(wc -l < out))) lines"
+  [ "$actual" = "$expected" ] || { echo "$*: expected $expected, but got $actual"; exit 1; }
+}
+
+fill 2 > full
+expect_lines 0 245000 describe ship full
+expect_lines 0 1 check ship full
+expect_lines 0 $((23 + 25 * 100 * 25)) lift ship full 010002
+expect_lines 0 48 lift ship full 999902
+
+# With every long box as well, each row and tier has 98 long-short and 48 long-long overlaps.
+fill 1 > crowded
+expect_lines 0 485100 describe ship crowded
+expect_lines 1 $((146 * 100 * 49)) check ship crowded
+
+# The boxes in the way spread two bay numbers aft with each tier. That's 2, 4 … 46 in the hold's
+# one row, and 50, 52 … 98 in each row on deck.
+expect_lines 1 $((23 * 24 + 100 * 25 * 74)) lift ship crowded 010002
