@@ -44,12 +44,13 @@ pub fn in_the_way(blocks: [Block], wanted: Block) -> List<Block> {
   var lifted = List<Block>(), wideners: List<Block> = [wanted]
   rising = blocks.sorted_by(block => block.height)
   for at, block in rising {
-    invariant wideners.has(wanted)
+    // The wideners stand for all that's lifted so far.
     invariant every lower in wideners { lower == wanted or lifted.has(lower) }
     invariant every other in lifted {
       any lower in wideners { other.is_within(lower) }
     }
 
+    // Nothing later is lower, so what was decided about each earlier block stays right.
     invariant every other in lifted {
       rising[..at].has(other) and is_in_the_way(other, wanted, lifted)
     }

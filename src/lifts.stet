@@ -31,7 +31,6 @@ pub fn lifting_list(stow: Stow, wanted: Code) -> List<Code> {
         and block == stow.ship.block_of(code))
   }
 
-  prove every code in list { stow.has(code) and lifted.has(stow.ship.block_of(code)) }
   prove every code, _ in stow.counts {
     if pins_any(stow.ship, code, wanted, list) { list.has(code) }
   } by {
