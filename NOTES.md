@@ -20,3 +20,21 @@
 5. Once the boxes on a lifting list are off, nothing is left above the wanted box, and no box came
    off that wasn't in the way.
 6. A lifting list never names a box before one that rests on it.
+
+## Other rules that a user would notice
+- If either file has a mistake, nothing is printed but the first mistake on each bad line. A
+  profile's covers are looked at once its other lines are right.
+- A code that's listed more than once is an overlap. It's described and lifted only once.
+- Only the box with the gap under it is called unsupported, and not the boxes on top of it.
+- A deck box doesn't need anything in the hold beneath it.
+- Where only one of the hold and the deck has a center row, their rows are half a box apart, so two
+  deck rows can be above one hold row.
+- A long box is refused if only one of its two bays has a center row at its level.
+- "2nd tier on deck" counts from the ship's lowest deck tier, and likewise in the hold, even where
+  the box's own stack begins higher.
+- `describe` keeps the listed order, and exits with 0 even if the stow has problems. `check` prints
+  repeated codes, then other overlaps, then unsupported boxes.
+- A lifting list leaves out the wanted box and the hatch covers, so it's empty for a box that's
+  free. Within a tier it goes by code. A box that's above a gap is still in the way.
+- If the stow has a problem anywhere, `lift` still prints its list, but warns and exits with 1.
+- `lift` needs the box's own code. Given 010182 where 020182 stands, it refuses and names that box.
