@@ -1,7 +1,5 @@
 // Six-digit stowage codes, and what their numbers mean on any ship.
 
-import arrays
-
 pub type TwoDigits = Int where 0 <= it <= 99
 
 pub data Code { bay: TwoDigits, row: TwoDigits, tier: TwoDigits }
@@ -31,11 +29,18 @@ pub fn Code.parse(digits: [u8]) -> Code? {
 }
 
 fn Code.digits(self) -> [u8; 6] {
-  arrays.map(
-    [@bay / 10, @bay % 10, @row / 10, @row % 10, @tier / 10, @tier % 10],
-    digit => '0' + u8(digit),
-  )
+  [
+    tens_digit(@bay),
+    ones_digit(@bay),
+    tens_digit(@row),
+    ones_digit(@row),
+    tens_digit(@tier),
+    ones_digit(@tier),
+  ]
 }
+
+fn tens_digit(number: TwoDigits) -> u8 { '0' + u8(number / 10) }
+fn ones_digit(number: TwoDigits) -> u8 { '0' + u8(number % 10) }
 
 pub Code is Shown {
   fn text(self) -> Text { @digits().utf8_lossy() }
