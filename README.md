@@ -57,6 +57,6 @@ Proved, for any ship and any boxes on it:
 - A lifting list has every box that's over the wanted one or over another on the list, directly or
   by way of a hatch cover, and no other box. It never names a box before a higher one.
 
-Only tested: reading the two files, turning a profile into slots and covers, that a lifting list has
-no repeats, the wording, and the exit codes. The commands are also compared with a simple grid model
-on generated stows, and run on the largest ship that six digits can number.
+Only tested: reading the two files, building and looking up the ship's slots and covers, that a
+lifting list has no repeats, the wording, and the exit codes. The commands are also compared with a
+simple grid model on generated stows, and run on the largest ship that six digits can number.
