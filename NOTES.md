@@ -24,6 +24,7 @@
 ## Other rules that a user would notice
 - If either file has a mistake, nothing is printed but the first mistake on each bad line. A
   profile's covers are looked at once its other lines are right.
+- In both files, a line ends with LF, CR LF or a CR by itself.
 - A code that's listed more than once is an overlap. It's described and lifted only once.
 - Only the box with the gap under it is called unsupported, and not the boxes on top of it.
 - A deck box doesn't need anything in the hold beneath it.

@@ -31,7 +31,10 @@ fn refuse(message: Str) -> Stop { Stop { exit_code: exit_bad_input, messages: [m
 
 fn read_lines(path: Path?) -> List<Text> {
   var lines = List<Text>()
-  io.reader_or_stdin(path).each_line(line => lines.push(line.utf8_lossy())) catch e {
+  io.reader_or_stdin(path).each_line(line => {
+    // A CR by itself ends a line too, or one comment would hide all the codes after it.
+    for part in line.split('\r') { lines.push(part.utf8_lossy()) }
+  }) catch e {
     fail refuse("{e.unquoted()}")
   }
 

@@ -167,6 +167,21 @@ test "a list may be empty, or come from a Windows editor" with scenarios {
   })
 }
 
+test "a comment ends with its line, however lines end" with scenarios {
+  line_end = each("\n", "\r\n", "\r")
+  with_tool(() => {
+    input = ["010002 # reefer", "", "010002 # tank", ""].join(line_end)
+    expect run_command("check ship -", input: input)
+      == CommandResult { exit_code: 1, stdout: "overlap: 010002 is listed 2 times\n" }
+
+    scenarios.write_file("list", "{input}0100")
+    expect run_command("check ship list") == CommandResult {
+      exit_code: 2,
+      stderr: "slots: list: line 4: expected six digits, not \"0100\"\n",
+    }
+  })
+}
+
 test "a code that names no place is refused, and nothing else is printed" with scenarios {
   with_tool(() => {
     expect run_command("describe ship -", input: "010002\n10002\n080102\n010082\n")
