@@ -23,7 +23,8 @@
 
 ## Other rules that a user would notice
 - If either file has a mistake, nothing is printed but the first mistake on each bad line. A
-  profile's covers are looked at once its other lines are right.
+  profile's covers are looked at once its other lines are right, and no line is refused for
+  clashing with one that was itself refused.
 - In both files, a line ends with LF, CR LF or a CR by itself.
 - A code that's listed more than once is an overlap. It's described and lifted only once.
 - Only the box with the gap under it is called unsupported, and not the boxes on top of it.

@@ -47,6 +47,16 @@ test "every bad line is reported, by its number" {
     """
 }
 
+test "a refused line leaves nothing behind for later lines to clash with" {
+  profile = """
+    hold bays 03 rows 01 tiers 02
+    hold bays 01-03 rows 01 tiers 02-84
+    hold bays 01 rows 01 tiers 02
+    deck bays 01 rows 01 tiers 82
+    """
+  expect refusal(profile) == "line 2: bay 03 row 01 is already given"
+}
+
 test "a cover has to lie under rows that the deck has" {
   profile = """
     cover bays 01-03 from row 02 to row 01

@@ -78,15 +78,18 @@ pub fn Ship.add_stacks(edit self, level: Level, bays: Span, row_numbers: Span, t
 
   if is_out_of_order { fail BadLayout.hold_not_below_deck }
 
+  // Nothing changes until all is checked, or a refused line could get a later one refused too.
+  for bay in bays.first..=bays.last by 2 {
+    for row in row_numbers.first..=row_numbers.last {
+      if @stacks.has(Stack { level, bay, row }) { fail BadLayout.repeated(bay, row) }
+    }
+  }
+
   known = @tiers.get(level) else tiers
   @tiers[level] = Span { first: min(known.first, tiers.first), last: max(known.last, tiers.last) }
 
   for bay in bays.first..=bays.last by 2 {
-    for row in row_numbers.first..=row_numbers.last {
-      stack = Stack { level, bay, row }
-      if @stacks.has(stack) { fail BadLayout.repeated(bay, row) }
-      @stacks[stack] = tiers
-    }
+    for row in row_numbers.first..=row_numbers.last { @stacks[Stack { level, bay, row }] = tiers }
   }
 }
 
