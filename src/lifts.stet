@@ -1,7 +1,7 @@
 // Which boxes to lift off to reach one, and in what order.
 import ./blocks { Block }
 import ./codes { Code, share_a_bay }
-import ./ships { Ship }
+import ./ships { Level, Ship }
 import ./stows { Stow }
 
 // Returns the boxes to lift off, a tier at a time from the top, and within a tier by code.
@@ -9,6 +9,13 @@ pub fn lifting_list(stow: Stow, wanted: Code) -> List<Code> {
   // No box is named before one that's higher, so none comes before one that rests on it.
   claim every first in 0..result.size {
     every later in first..result.size { result[later].tier <= result[first].tier }
+  }
+
+  // No box comes out of the hold while one that has to come off is still on deck.
+  claim every first in 0..result.size {
+    every later in first..result.size {
+      not (is_in(stow.ship, :hold, result[first]) and is_in(stow.ship, :deck, result[later]))
+    }
   }
 
   // Nothing that stays on board pins down the wanted box, or a box that's lifted.
@@ -66,6 +73,10 @@ fn codes_in_order(lifted: [Block]) -> List<Code> {
   lifted.filter_map(block => block.code).sorted_by(code => (-code.tier, code.bay, code.row))
 }
 
+spec fn is_in(ship: Ship, level: Level, code: Code) -> Bool {
+  ship.has_slot_in(level, code.fore_bay(), code.row, code.tier)
+}
+
 // One box pins another down if it's over any part of it, or over a hatch cover that is.
 spec fn pins(ship: Ship, upper: Code, lower: Code) -> Bool {
   is_over = upper.tier > lower.tier
@@ -97,4 +108,18 @@ proof fn nothing_is_left(stow: Stow, wanted: Code, lifted: [Block], list: [Code]
 proof fn is_needed(stow: Stow, wanted: Code, lifted: [Block], list: [Code], code: Code) {
   require is_answer(stow, wanted, lifted, list), list.has(code)
   claim pins_any(stow.ship, code, wanted, list)
+
+  ship = stow.ship
+  block = ship.block_of(code)
+  if block.is_above(ship.block_of(wanted)) { return }
+  under = lifted.first_where(other => block.is_above(other)) else return
+  if under.code is some(lower) {
+    prove list.has(lower) and pins(ship, code, lower)
+    return
+  }
+
+  // It's over a cover. All covers are at one height, so that was lifted for the sake of a box.
+  if under.is_above(ship.block_of(wanted)) { return }
+  covered = lifted.first_where(other => under.is_above(other)) else return
+  prove covered.code is some(lower) and list.has(lower) and pins(ship, code, lower)
 }

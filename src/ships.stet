@@ -14,15 +14,43 @@ pub data Span { first: TwoDigits, last: TwoDigits } where first <= last
 // A column of short slots, one above another.
 data Stack { level: Level, bay: Int, row: Int }
 
-// Every hold tier is below every deck tier, so a tier's number gives both its height and its level.
 pub type Ship {
   stacks: Map<Stack, Span> = Map(),       // The tiers of each stack.
   tiers: Map<Level, Span> = Map(),        // The lowest and highest tier of each level.
   pub readonly covers: List<Block> = [],  // The hatch covers.
 }
+  // Every hold tier is below every deck tier, so a tier's number gives its height and its level.
+  claim if @tiers.get(:hold) is some(hold) and @tiers.get(:deck) is some(deck) {
+    hold.last < deck.first
+  }
+
+  claim every stack, tiers in @stacks {
+    are_tiers(tiers)
+      and @tiers.get(stack.level) is some(all)
+      and all.first <= tiers.first
+      and tiers.last <= all.last
+  }
+
+  // Tiers are even, so the covers have a height of their own between the hold and the deck.
+  claim every _, tiers in @tiers { are_tiers(tiers) }
   claim every cover in @covers {
     cover.code is none and @tiers.get(:deck) is some(deck) and cover.height == deck.first - 1
   }
+
+spec fn are_tiers(tiers: Span) -> Bool {
+  tiers.first >= 2 and tiers.first % 2 == 0 and tiers.last % 2 == 0
+}
+
+// Whether the ship has this short slot. It goes by the stacks alone, and not by `level_of`.
+pub spec fn Ship.has_slot_in(self, level: Level, bay: Int, row: Int, tier: Int) -> Bool {
+  any stack, tiers in @stacks {
+    stack.level == level
+      and stack.bay == bay
+      and stack.row == row
+      and tiers.first <= tier <= tiers.last
+      and tier % 2 == 0
+  }
+}
 
 pub type BadLayout =
   | even_bay
@@ -120,7 +148,22 @@ pub fn Ship.add_cover(edit self, bays: Span, from_row: TwoDigits, to_row: TwoDig
 }
 
 pub fn Ship.level_of(self, tier: Int) -> Level {
+  claim every level: Level, bay: Int, row: Int {
+    if @has_slot_in(level, bay, row, tier) { result == level }
+  }
+
   if @tiers.get(:deck) is some(deck) and tier >= deck.first { :deck } else { :hold }
+}
+
+// Going by heights, a hatch cover is above every slot in the hold and below every slot on deck.
+pub proof fn covers_are_between_the_levels(ship: Ship, bay: Int, row: Int, tier: Int) {
+  claim every cover in ship.covers {
+    if ship.has_slot_in(:hold, bay, row, tier) { tier < cover.height }
+  }
+
+  claim every cover in ship.covers {
+    if ship.has_slot_in(:deck, bay, row, tier) { tier > cover.height }
+  }
 }
 
 fn Ship.stack_at(self, bay: Int, row: Int, tier: Int) -> Span? {
@@ -128,6 +171,8 @@ fn Ship.stack_at(self, bay: Int, row: Int, tier: Int) -> Span? {
 }
 
 fn Ship.has_slot(self, bay: Int, row: Int, tier: Int) -> Bool {
+  claim result == (@has_slot_in(:hold, bay, row, tier) or @has_slot_in(:deck, bay, row, tier))
+
   @stack_at(bay, row, tier) is some(tiers)
     and tiers.first <= tier <= tiers.last
     and tier % tier_step == 0
@@ -135,6 +180,10 @@ fn Ship.has_slot(self, bay: Int, row: Int, tier: Int) -> Bool {
 
 // Whether a box in this slot stands on the ship itself.
 pub fn Ship.is_bottom_slot(self, bay: Int, row: Int, tier: Int) -> Bool {
+  claim every level: Level {
+    if @has_slot_in(level, bay, row, tier) { result == not @has_slot_in(level, bay, row, tier - 2) }
+  }
+
   @stack_at(bay, row, tier) is some(tiers) and tier == tiers.first
 }
 
