@@ -11,6 +11,9 @@ pub table Level | words: Str {
 // The numbers from `first` to `last`, both included.
 pub data Span { first: TwoDigits, last: TwoDigits } where first <= last
 
+pub spec fn Span.has(self, number: Int) -> Bool { @first <= number <= @last }
+pub spec fn Span.has_short_bay(self, bay: Int) -> Bool { @has(bay) and bay % 2 == 1 }
+
 // A column of short slots, one above another.
 data Stack { level: Level, bay: Int, row: Int }
 
@@ -31,6 +34,11 @@ pub type Ship {
       and tiers.last <= all.last
   }
 
+  claim every level, all in @tiers {
+    (any stack, tiers in @stacks { stack.level == level and tiers.first == all.first })
+      and any stack, tiers in @stacks { stack.level == level and tiers.last == all.last }
+  }
+
   // Tiers are even, so the covers have a height of their own between the hold and the deck.
   claim every _, tiers in @tiers { are_tiers(tiers) }
   claim every cover in @covers {
@@ -49,6 +57,12 @@ pub spec fn Ship.has_slot_in(self, level: Level, bay: Int, row: Int, tier: Int) 
       and stack.row == row
       and tiers.first <= tier <= tiers.last
       and tier % 2 == 0
+  }
+}
+
+pub spec fn Ship.has_stack(self, level: Level, bay: Int, row: Int) -> Bool {
+  any stack, _ in @stacks {
+    stack.level == level and stack.bay == bay and stack.row == row
   }
 }
 
@@ -92,9 +106,42 @@ pub fn Ship.is_empty(self) -> Bool { @stacks.is_empty() }
 
 fn are_short_bays(bays: Span) -> Bool { bays.first % 2 == 1 and bays.last % 2 == 1 }
 
+// New stacks can't repeat one that the ship has, or put any of the hold as high as any of the deck.
+spec fn Ship.has_room_for(self, level: Level, bays: Span, row_numbers: Span, tiers: Span) -> Bool {
+  every stack, taken in @stacks {
+    if stack.level == level {
+      not (bays.has_short_bay(stack.bay) and row_numbers.has(stack.row))
+    } else if level == :hold {
+      tiers.last < taken.first
+    } else {
+      taken.last < tiers.first
+    }
+  }
+}
+
 // Adds a stack of `tiers` for each of `row_numbers` in each odd bay of `bays`.
 pub fn Ship.add_stacks(edit self, level: Level, bays: Span, row_numbers: Span, tiers: Span) {
   require @covers.is_empty()  // A new stack could move the rows that a cover was measured by.
+  claim succeeds
+    == (bays.first % 2 == 1
+      and bays.last % 2 == 1
+      and are_tiers(tiers)
+      and (old self).has_room_for(level, bays, row_numbers, tiers))
+
+  // The ship gains those slots and no others, and loses none.
+  claim if succeeds {
+    every part: Level, bay: Int, row: Int, tier: Int {
+      is_new = part == level
+        and bays.has_short_bay(bay)
+        and row_numbers.has(row)
+        and tiers.has(tier)
+        and tier % 2 == 0
+      @has_slot_in(part, bay, row, tier) == (is_new or (old self).has_slot_in(part, bay, row, tier))
+    }
+  }
+
+  claim @covers.is_empty()
+  claim if fails { identical(self, old self) }
 
   if not are_short_bays(bays) { fail BadLayout.even_bay }
   if tiers.first == 0 or tiers.first % 2 == 1 or tiers.last % 2 == 1 { fail BadLayout.odd_tier }
@@ -107,26 +154,125 @@ pub fn Ship.add_stacks(edit self, level: Level, bays: Span, row_numbers: Span, t
   if is_out_of_order { fail BadLayout.hold_not_below_deck }
 
   // Nothing changes until all is checked, or a refused line could get a later one refused too.
-  for bay in bays.first..=bays.last by 2 {
-    for row in row_numbers.first..=row_numbers.last {
-      if @stacks.has(Stack { level, bay, row }) { fail BadLayout.repeated(bay, row) }
-    }
+  added = stacks_in(level, bays, row_numbers)
+  if added.first_where(stack => @stacks.has(stack)) is some(stack) {
+    fail BadLayout.repeated(stack.bay, stack.row)
   }
 
   known = @tiers.get(level) else tiers
   @tiers[level] = Span { first: min(known.first, tiers.first), last: max(known.last, tiers.last) }
 
-  for bay in bays.first..=bays.last by 2 {
-    for row in row_numbers.first..=row_numbers.last { @stacks[Stack { level, bay, row }] = tiers }
+  for at, stack in added {
+    invariant every other: Stack {
+      @stacks.get(other)
+        == if added[..at].has(other) { some(tiers) } else { (old @stacks).get(other) }
+    }
+
+    @stacks[stack] = tiers
   }
+
+  prove @stacks.get(Stack { level, bay: bays.first, row: row_numbers.first }) == tiers
+  prove every stack, taken in old @stacks { @stacks.get(stack) == taken }
+  prove every bay: Int, row: Int, tier: Int {
+    if bays.has_short_bay(bay) and row_numbers.has(row) and tiers.has(tier) and tier % 2 == 0 {
+      @has_slot_in(level, bay, row, tier)
+    }
+  } by {
+    prove @stacks.get(Stack { level, bay, row }) == tiers
+  }
+}
+
+fn stacks_in(level: Level, bays: Span, row_numbers: Span) -> List<Stack> {
+  require are_short_bays(bays)
+  claim every stack: Stack {
+    result.has(stack)
+      == (stack.level == level and bays.has_short_bay(stack.bay) and row_numbers.has(stack.row))
+  }
+
+  var stacks = List<Stack>()
+  for bay in bays.first..bays.last + 1 {
+    invariant every stack: Stack {
+      stacks.has(stack)
+        == (stack.level == level
+          and bays.has_short_bay(stack.bay)
+          and row_numbers.has(stack.row)
+          and stack.bay < bay)
+    }
+
+    if bay % 2 == 0 { continue }
+    for row in row_numbers.first..row_numbers.last + 1 {
+      invariant every stack: Stack {
+        stacks.has(stack)
+          == (stack.level == level
+            and bays.has_short_bay(stack.bay)
+            and row_numbers.has(stack.row)
+            and (stack.bay, stack.row) < (bay, row))
+      }
+
+      stacks.push(Stack { level, bay, row })
+    }
+  }
+
+  stacks
+}
+
+// How far the middle of a deck row is to starboard, in one bay.
+spec fn Ship.deck_offset(self, bay: Int, row: TwoDigits) -> Int {
+  rows.offset(row, @has_stack(:deck, bay, 0))
+}
+
+// Whether `cover` is as long as `bays`, and in each of them ends at the outer sides of the two
+// rows.
+pub spec fn Ship.is_cover_for(
+  self,
+  cover: Block,
+  bays: Span,
+  from_row: TwoDigits,
+  to_row: TwoDigits,
+) -> Bool {
+  cover.fore_bay == bays.first
+    and cover.aft_bay == bays.last
+    and every bay in bays.first..=bays.last {
+      from = @deck_offset(bay, from_row)
+      to = @deck_offset(bay, to_row)
+      if bay % 2 == 1 {
+        cover.port_edge == min(from, to) - 1 and cover.starboard_edge == max(from, to) + 1
+      }
+    }
 }
 
 // Adds a hatch cover that lies under two deck rows and all that are physically between them.
 pub fn Ship.add_cover(edit self, bays: Span, from_row: TwoDigits, to_row: TwoDigits) {
+  claim succeeds
+    == (bays.first % 2 == 1 and bays.last % 2 == 1 and every bay in bays.first..=bays.last {
+      if bay % 2 == 1 {
+        @has_stack(:deck, bay, from_row)
+          and @has_stack(:deck, bay, to_row)
+          and @has_stack(:deck, bay, 0) == @has_stack(:deck, bays.first, 0)
+      }
+    })
+
+  claim if succeeds {
+    @covers.last() is some(cover)
+      and @covers == old @covers + [cover]
+      and @is_cover_for(cover, bays, from_row, to_row)
+  }
+
+  claim identical(@stacks, old @stacks) and identical(@tiers, old @tiers)
+  claim if fails { @covers == old @covers }
+
   if not are_short_bays(bays) { fail BadLayout.even_bay }
 
   has_center_row = @has_center_row(bays.first, :deck)
   for bay in bays.first..=bays.last by 2 {
+    invariant every done in bays.first..bay {
+      if done % 2 == 1 {
+        @has_stack(:deck, done, from_row)
+          and @has_stack(:deck, done, to_row)
+          and @has_stack(:deck, done, 0) == has_center_row
+      }
+    }
+
     for row in [from_row, to_row] {
       if not @stacks.has(Stack { level: :deck, bay, row }) { fail BadLayout.no_deck_row(bay, row) }
     }
@@ -189,6 +335,8 @@ pub fn Ship.is_bottom_slot(self, bay: Int, row: Int, tier: Int) -> Bool {
 
 // A bay's hold and its deck can differ in this.
 fn Ship.has_center_row(self, bay: Int, level: Level) -> Bool {
+  claim result == @has_stack(level, bay, 0)
+
   @stacks.has(Stack { level, bay, row: 0 })
 }
 
