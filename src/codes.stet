@@ -61,6 +61,13 @@ pub fn Code.aft_bay(self) -> Int {
 pub type End = fore | aft
 
 pub fn Code.bay_at(self, end: End) -> Int {
+  claim fills(self, result)
+  claim every bay: Int {
+    if fills(self, bay) {
+      if end == :fore { result <= bay } else { bay <= result }
+    }
+  }
+
   if end == :fore { @fore_bay() } else { @aft_bay() }
 }
 

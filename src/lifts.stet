@@ -18,6 +18,13 @@ pub fn lifting_list(stow: Stow, wanted: Code) -> List<Code> {
     }
   }
 
+  // When its turn comes, a box is free: all that pinned it down is earlier on the list.
+  claim every at, lower in result {
+    every upper, _ in stow.counts {
+      if pins(stow.ship, upper, lower) { result[..at].has(upper) }
+    }
+  }
+
   // Nothing that stays on board pins down the wanted box, or a box that's lifted.
   claim every code, _ in stow.counts {
     if pins_any(stow.ship, code, wanted, result) { result.has(code) }
@@ -89,6 +96,17 @@ spec fn pins(ship: Ship, upper: Code, lower: Code) -> Bool {
 
 spec fn pins_any(ship: Ship, upper: Code, wanted: Code, lifted: [Code]) -> Bool {
   pins(ship, upper, wanted) or any lower in lifted { pins(ship, upper, lower) }
+}
+
+// `pins` shares `is_above` with the code, so this says what that means where a box meets a cover.
+pub proof fn a_cover_is_under_the_deck_and_over_the_hold(ship: Ship, cover: Block, code: Code) {
+  require ship.covers.has(cover), ship.fits(code)
+
+  spec is_in_line = (cover.fore_bay <= code.fore_bay() <= cover.aft_bay
+      or cover.fore_bay <= code.aft_bay() <= cover.aft_bay)
+    and cover.port_edge <= ship.offset(code) <= cover.starboard_edge
+  claim ship.block_of(code).is_above(cover) == (is_in_line and is_in(ship, :deck, code))
+  claim cover.is_above(ship.block_of(code)) == (is_in_line and is_in(ship, :hold, code))
 }
 
 // `lifted` is what `in_the_way` returns, and `list` has its boxes.

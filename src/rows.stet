@@ -17,6 +17,12 @@ pub fn offset(row: TwoDigits, has_center_row: Bool) -> Int {
   claim if row % 2 == 1 { result > 0 }
   claim if row % 2 == 0 and row > 0 { result < 0 }
 
+  // The two sides mirror each other, which is what lines a deck's rows up with its hold's.
+  claim if row == 0 { result == 0 }
+  claim if row is 1 | 2 {
+    result.abs() == if has_center_row { 2 } else { 1 }
+  }
+
   side = side_of(row) else return 0
   distance = box_width * rank(row) - if has_center_row { 0 } else { 1 }
   if side == :starboard { distance } else { -distance }

@@ -1,6 +1,6 @@
 // The slots that a ship has, and whether a code names one of them.
 import ./blocks { Block }
-import ./codes { Code, TwoDigits, tier_step }
+import ./codes { Code, TwoDigits, fills, tier_step }
 import ./rows
 
 pub table Level | words: Str {
@@ -44,6 +44,8 @@ pub type Ship {
   claim every cover in @covers {
     cover.code is none and @tiers.get(:deck) is some(deck) and cover.height == deck.first - 1
   }
+
+  claim every cover in @covers { cover.fore_bay % 2 == 1 and cover.fore_bay <= cover.aft_bay }
 
 spec fn are_tiers(tiers: Span) -> Bool {
   tiers.first >= 2 and tiers.first % 2 == 0 and tiers.last % 2 == 0
@@ -345,9 +347,24 @@ pub fn Ship.has_center_row_at(self, code: Code) -> Bool {
 }
 
 // Where the box is across the ship, as `rows.offset` measures it.
-pub fn Ship.offset(self, code: Code) -> Int { rows.offset(code.row, @has_center_row_at(code)) }
+pub fn Ship.offset(self, code: Code) -> Int {
+  claim every level: Level, bay: Int {
+    if @fits(code) and fills(code, bay) and @has_slot_in(level, bay, code.row, code.tier) {
+      result == rows.offset(code.row, @has_stack(level, bay, 0))
+    }
+  }
+
+  rows.offset(code.row, @has_center_row_at(code))
+}
 
 pub fn Ship.block_of(self, code: Code) -> Block {
+  claim result.code == code and result.height == code.tier
+  claim every bay: Int {
+    fills(code, bay) == (bay % 2 != 0 and result.fore_bay <= bay <= result.aft_bay)
+  }
+
+  claim result.port_edge == @offset(code) - 1 and result.starboard_edge == @offset(code) + 1
+
   Block {
     code,
     height: code.tier,
