@@ -39,6 +39,8 @@ pub fn in_the_way(blocks: [Block], wanted: Block) -> List<Block> {
     result.has(block) == (blocks.has(block) and is_in_the_way(block, wanted, result))
   }
 
+  claim every block: Block { result.count_of(block) <= blocks.count_of(block) }
+
   // Each block is compared only with those that made the cleared space wider. On a large ship they
   // are far fewer than all that are lifted.
   var lifted = List<Block>(), wideners: List<Block> = [wanted]
@@ -58,6 +60,8 @@ pub fn in_the_way(blocks: [Block], wanted: Block) -> List<Block> {
     invariant every other in rising[..at] {
       if is_in_the_way(other, wanted, lifted) { lifted.has(other) }
     }
+
+    invariant every other: Block { lifted.count_of(other) <= rising[..at].count_of(other) }
 
     if not wideners.any(lower => block.is_above(lower)) { continue }
     if not wideners.any(lower => block.is_within(lower)) { wideners.push(block) }

@@ -30,8 +30,9 @@ pub fn lifting_list(stow: Stow, wanted: Code) -> List<Code> {
     if pins_any(stow.ship, code, wanted, result) { result.has(code) }
   }
 
-  // No box is lifted without need.
+  // No box is lifted without need, or twice.
   claim every code in result { stow.has(code) and pins_any(stow.ship, code, wanted, result) }
+  claim every code: Code { result.count_of(code) <= 1 }
 
   // A hatch cover is lifted like a box, so all that stands on it has to come off too.
   lifted = blocks.in_the_way(blocks_on_board(stow), stow.ship.block_of(wanted))
@@ -55,11 +56,18 @@ pub fn lifting_list(stow: Stow, wanted: Code) -> List<Code> {
     is_needed(stow, wanted, lifted, list, code)
   }
 
+  prove every code: Code { list.count_of(code) <= 1 } by {
+    own = stow.ship.block_of(code)
+    count_same(lifted, block => block.code == code, block => block == own)
+    prove lifted.count(block => block == own) == lifted.count_of(own)
+  }
+
   list
 }
 
 fn blocks_on_board(stow: Stow) -> List<Block> {
   claim every block: Block { result.has(block) == is_on_board(stow, block) }
+  claim every block: Block { block.code is none or result.count_of(block) <= 1 }
 
   stow.counts.keys().map(code => stow.ship.block_of(code)) + stow.ship.covers
 }
@@ -75,6 +83,10 @@ spec fn is_on_board(stow: Stow, block: Block) -> Bool {
 fn codes_in_order(lifted: [Block]) -> List<Code> {
   claim every code: Code {
     result.has(code) == any block in lifted { block.code == code }
+  }
+
+  claim every code: Code {
+    result.count_of(code) == lifted.count(block => block.code == code)
   }
 
   lifted.filter_map(block => block.code).sorted_by(code => (-code.tier, code.bay, code.row))

@@ -8,6 +8,7 @@ pub data Overlap { fore: Code, aft: Code }
 // Returns the codes that were listed more than once.
 pub fn repeated(stow: Stow) -> List<Code> {
   claim every code: Code { result.has(code) == (stow.count(code) > 1) }
+  claim result.all_distinct(code => code)
 
   stow.counts.keys().filter(code => stow.count(code) > 1)
 }
@@ -17,13 +18,30 @@ pub fn overlaps(stow: Stow) -> List<Overlap> {
     result.has(Overlap { fore, aft }) == (stow.has(fore) and overlaps_from_aft(stow, fore, aft))
   }
 
-  stow.counts.keys().flat_map(code => overlaps_aft_of(stow, code))
+  claim result.all_distinct(overlap => overlap)
+
+  var found = List<Overlap>()
+  for code, _ in stow.counts {
+    invariant found.all_distinct(overlap => overlap)
+    invariant every overlap: Overlap {
+      found.has(overlap)
+        == (stow.has(overlap.fore)
+          and not _rest.has(overlap.fore)
+          and overlaps_from_aft(stow, overlap.fore, overlap.aft))
+    }
+
+    found.append(overlaps_aft_of(stow, code))
+  }
+
+  found
 }
 
 fn overlaps_aft_of(stow: Stow, code: Code) -> List<Overlap> {
   claim every overlap: Overlap {
     result.has(overlap) == (overlap.fore == code and overlaps_from_aft(stow, code, overlap.aft))
   }
+
+  claim result.all_distinct(overlap => overlap)
 
   stow.abreast(code, code.row, code.tier)
     .filter(other => other.bay > code.bay)
@@ -68,6 +86,8 @@ pub fn unsupported(stow: Stow) -> List<Code> {
     result.has(code)
       == (stow.has(code) and not (is_held_up(stow, code, :fore) and is_held_up(stow, code, :aft)))
   }
+
+  claim result.all_distinct(code => code)
 
   stow.counts.keys().filter(code => {
     gap_under(stow, code, :fore) is not none or gap_under(stow, code, :aft) is not none

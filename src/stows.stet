@@ -34,6 +34,8 @@ pub fn Stow.abreast(self, code: Code, row: TwoDigits, tier: TwoDigits) -> List<C
       == (@has(other) and other.row == row and other.tier == tier and share_a_bay(code, other))
   }
 
+  claim result.all_distinct(other => other)
+
   // A long box that's numbered one bay beyond either end still reaches into that end's bay.
   var found = List<Code>()
   for bay in max(code.fore_bay() - 1, 0)..min(code.aft_bay() + 2, 100) {
