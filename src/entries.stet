@@ -8,10 +8,21 @@ pub data BadFile { messages: List<Text> }
 
 pub data Entry { line_number: Int, words: List<Str> }
 
+pub spec fn words_on(line: [u8]) -> List<List<u8>> { line.cut('#').0.word_list() }
+
+// Every word of a file that's not in a comment.
+pub spec fn words_in(lines: [Text]) -> List<List<u8>> { lines.flat_map(line => words_on(line)) }
+
+pub spec fn words_of(entries: [Entry]) -> List<List<u8>> { entries.flat_map(entry => entry.words) }
+
 // Returns the lines that have words on them.
 pub fn split(lines: [Text]) -> List<Entry> {
+  claim words_of(result) == words_in(lines)
+
   var entries = List<Entry>()
   for index, line in lines {
+    invariant words_of(entries) == words_in(lines[..index])
+
     (before_comment, _) = line.cut('#')
     words = before_comment.words().list()
     if not words.is_empty() { entries.push(Entry { line_number: index + 1, words }) }
@@ -20,12 +31,8 @@ pub fn split(lines: [Text]) -> List<Entry> {
   entries
 }
 
-// Passes every entry to `read`, and then fails if it refused any.
-pub fn read_each(entries: [Entry], read: fn([Str]) fails BadEntry) {
-  var messages = List<Text>()
-  for entry in entries {
-    read(entry.words) catch e { messages.push("line {entry.line_number}: {e.message}") }
-  }
+pub fn Entry.blame(self, bad: BadEntry) -> Text { "line {@line_number}: {bad.message}" }
 
-  if not messages.is_empty() { fail BadFile { messages } }
+pub fn refuse_if_any(take mistakes: List<Text>) {
+  if not mistakes.is_empty() { fail BadFile { messages: mistakes } }
 }

@@ -8,15 +8,33 @@ const cover_usage = "expected a line like: cover bays 01-03 from row 04 to row 0
 
 pub fn parse(lines: [Text]) -> Ship {
   all = entries.split(lines)
-  var ship = Ship.new()
-  entries.read_each(all.filter(entry => not is_cover(entry)), words => add_stacks(edit ship, words))
+  var ship = read_stacks(all.filter(entry => not is_cover(entry)))
   if ship.is_empty() {
     fail BadFile { messages: ["the profile has no hold or deck line"] }
   }
 
   // Covers are measured by the deck's rows, so they're read last, wherever they're written.
-  entries.read_each(all.filter(is_cover), words => add_cover(edit ship, words))
+  read_covers(edit ship, all.filter(is_cover))
   ship
+}
+
+fn read_stacks(given: [Entry]) -> Ship {
+  var ship = Ship.new(), mistakes = List<Text>()
+  for entry in given {
+    add_stacks(edit ship, entry.words) catch bad { mistakes.push(entry.blame(bad)) }
+  }
+
+  entries.refuse_if_any(mistakes)
+  ship
+}
+
+fn read_covers(edit ship: Ship, given: [Entry]) {
+  var mistakes = List<Text>()
+  for entry in given {
+    add_cover(edit ship, entry.words) catch bad { mistakes.push(entry.blame(bad)) }
+  }
+
+  entries.refuse_if_any(mistakes)
 }
 
 fn is_cover(entry: Entry) -> Bool { entry.words is ["cover", ..] }

@@ -1,6 +1,6 @@
 // The boxes on board a ship.
 import ./codes { Code, TwoDigits, share_a_bay }
-import ./entries { BadEntry }
+import ./entries { BadEntry, words_in, words_of }
 import ./rows { Side }
 import ./ships { Ship }
 
@@ -8,7 +8,7 @@ pub type Stow {
   pub readonly ship: Ship,
   pub readonly counts: Map<Code, Int> = Map(),  // How often each code was listed, in listed order.
 }
-  claim every code, _ in @counts { @ship.fits(code) }
+  claim every code, count in @counts { @ship.fits(code) and count >= 1 }
 
 pub fn Stow.new(take ship: Ship) -> Stow { Stow { ship } }
 
@@ -71,13 +71,57 @@ pub fn Stow.neighbors(self, code: Code, side: Side) -> List<Code> {
 
 // Reads a list of positions, with any number of codes on each line.
 pub fn parse(take ship: Ship, lines: [Text]) -> Stow {
-  var stow = Stow.new(ship)
-  entries.read_each(entries.split(lines), words => {
-    for word in words {
-      code = Code.parse(word) else fail BadEntry { message: "expected six digits, not \"{word}\"" }
-      stow.add(code)
-    }
-  })
+  // No code is skipped: either the list is refused, or each is counted as often as it's written.
+  claim succeeds == are_places(old ship, words_in(lines))
+  claim if succeeds {
+    every code: Code { result.count(code) == times_written(code, words_in(lines)) }
+  }
 
+  claim if succeeds { identical(result.ship, old ship) }
+
+  var stow = Stow.new(ship), mistakes = List<Text>()
+  all = entries.split(lines)
+  for at, entry in all {
+    invariant identical(stow.ship, old ship)
+    invariant mistakes.is_empty() == are_places(old ship, words_of(all[..at]))
+    invariant if mistakes.is_empty() {
+      every code: Code { stow.count(code) == times_written(code, words_of(all[..at])) }
+    }
+
+    add_words(edit stow, entry.words) catch bad { mistakes.push(entry.blame(bad)) }
+  }
+
+  entries.refuse_if_any(mistakes)
   stow
+}
+
+fn add_words(edit stow: Stow, words: [Str]) {
+  claim succeeds == are_places(stow.ship, words)
+  claim if succeeds {
+    every code: Code {
+      stow.count(code) == (old stow).count(code) + times_written(code, words)
+    }
+  }
+
+  claim identical(stow.ship, old stow.ship)
+
+  for at, word in words {
+    invariant identical(stow.ship, old stow.ship) and are_places(stow.ship, words[..at])
+    invariant every code: Code {
+      stow.count(code) == (old stow).count(code) + times_written(code, words[..at])
+    }
+
+    code = Code.parse(word) else fail BadEntry { message: "expected six digits, not \"{word}\"" }
+    stow.add(code)
+  }
+}
+
+spec fn are_places(ship: Ship, words: [List<u8>]) -> Bool {
+  every word in words {
+    word.size == 6 and Code.parse(word) is some(code) and ship.fits(code)
+  }
+}
+
+spec fn times_written(code: Code, words: [List<u8>]) -> Int {
+  words.count(word => word.size == 6 and Code.parse(word) == code)
 }
