@@ -18,6 +18,13 @@ pub spec fn words_of(entries: [Entry]) -> List<List<u8>> { entries.flat_map(entr
 // Returns the lines that have words on them.
 pub fn split(lines: [Text]) -> List<Entry> {
   claim words_of(result) == words_in(lines)
+  claim every entry in result {
+    any line in lines { entry.words == words_on(line) }
+  }
+
+  claim every line in lines {
+    words_on(line).is_empty() or any entry in result { entry.words == words_on(line) }
+  }
 
   var entries = List<Entry>()
   for index, line in lines {

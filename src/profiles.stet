@@ -1,12 +1,36 @@
 // Reads a ship profile. README.md describes the format.
+import ./blocks { Block }
 import ./codes { TwoDigits }
-import ./entries { BadEntry, BadFile, Entry }
+import ./entries { BadEntry, BadFile, Entry, words_on }
 import ./ships { BadLayout, Level, Ship, Span }
 
 const stacks_usage = "expected a line like: hold bays 01-07 rows 00-04 tiers 02-08"
 const cover_usage = "expected a line like: cover bays 01-03 from row 04 to row 03"
 
 pub fn parse(lines: [Text]) -> Ship {
+  // The ship has the slots that the profile gives, and no others.
+  claim if succeeds {
+    every level: Level, bay: Int, row: Int, tier: Int {
+      result.has_slot_in(level, bay, row, tier)
+        == any line in lines { gives_slot(words_on(line), level, bay, row, tier) }
+    }
+  }
+
+  // The same goes for its covers.
+  claim if succeeds {
+    every cover in result.covers {
+      any line in lines { gives_cover(words_on(line), result, cover) }
+    }
+  }
+
+  claim if succeeds {
+    every line in lines {
+      if is_cover_line(words_on(line)) {
+        any cover in result.covers { gives_cover(words_on(line), result, cover) }
+      }
+    }
+  }
+
   all = entries.split(lines)
   var ship = read_stacks(all.filter(entry => not is_cover(entry)))
   if ship.is_empty() {
@@ -19,8 +43,13 @@ pub fn parse(lines: [Text]) -> Ship {
 }
 
 fn read_stacks(given: [Entry]) -> Ship {
+  claim if succeeds { result.covers.is_empty() and has_slots_of(result, given) }
+
   var ship = Ship.new(), mistakes = List<Text>()
-  for entry in given {
+  for at, entry in given {
+    invariant ship.covers.is_empty()
+    invariant if mistakes.is_empty() { has_slots_of(ship, given[..at]) }
+
     add_stacks(edit ship, entry.words) catch bad { mistakes.push(entry.blame(bad)) }
   }
 
@@ -29,8 +58,15 @@ fn read_stacks(given: [Entry]) -> Ship {
 }
 
 fn read_covers(edit ship: Ship, given: [Entry]) {
+  require ship.covers.is_empty()
+  claim ship.has_same_slots_as(old ship)
+  claim if succeeds { has_covers_of(ship, given) }
+
   var mistakes = List<Text>()
-  for entry in given {
+  for at, entry in given {
+    invariant ship.has_same_slots_as(old ship)
+    invariant if mistakes.is_empty() { has_covers_of(ship, given[..at]) }
+
     add_cover(edit ship, entry.words) catch bad { mistakes.push(entry.blame(bad)) }
   }
 
@@ -40,6 +76,14 @@ fn read_covers(edit ship: Ship, given: [Entry]) {
 fn is_cover(entry: Entry) -> Bool { entry.words is ["cover", ..] }
 
 fn add_stacks(edit ship: Ship, words: [Str]) {
+  claim if succeeds {
+    every level: Level, bay: Int, row: Int, tier: Int {
+      ship.has_slot_in(level, bay, row, tier)
+        == ((old ship).has_slot_in(level, bay, row, tier)
+          or gives_slot(words, level, bay, row, tier))
+    }
+  }
+
   [name, "bays", bays, "rows", rows, "tiers", tiers] = words
     else fail BadEntry { message: stacks_usage }
   level = Level.from_name(name)
@@ -50,7 +94,14 @@ fn add_stacks(edit ship: Ship, words: [Str]) {
 }
 
 fn add_cover(edit ship: Ship, words: [Str]) {
-  [_, "bays", bays, "from", "row", from, "to", "row", to] = words
+  claim ship.has_same_slots_as(old ship)
+  claim if succeeds {
+    ship.covers.last() is some(cover)
+      and ship.covers == old ship.covers + [cover]
+      and gives_cover(words, ship, cover)
+  }
+
+  ["cover", "bays", bays, "from", "row", from, "to", "row", to] = words
     else fail BadEntry { message: cover_usage }
   ship.add_cover(parse_span(bays), parse_number(from), parse_number(to)) catch BadLayout(e) {
     fail BadEntry { message: "{e}" }
@@ -59,6 +110,8 @@ fn add_cover(edit ship: Ship, words: [Str]) {
 
 // Reads "03-07", or "03" by itself.
 fn parse_span(word: Str) -> Span {
+  claim if succeeds { span_in(word) == result }
+
   (before, after) = word.cut('-')
   first = parse_number(before)
   last = parse_number(after else before)
@@ -71,4 +124,47 @@ fn parse_span(word: Str) -> Span {
 
 fn parse_number(word: Str) -> TwoDigits {
   codes.parse_two_digits(word) else fail BadEntry { message: "expected two digits, not \"{word}\"" }
+}
+
+// A range runs from the two digits at the start of its word to the two at its end.
+spec fn span_in(word: [u8]) -> Span? {
+  if word.size != 2 and word.size != 5 { return none }
+  first = try codes.parse_two_digits(word[..2])
+  last = try codes.parse_two_digits(word[word.size - 2..])
+  if first <= last { Span { first, last } } else { none }
+}
+
+spec fn gives_slot(words: [List<u8>], level: Level, bay: Int, row: Int, tier: Int) -> Bool {
+  [name, _, bay_word, _, row_word, _, tier_word] = words else return false
+  name == level.name
+    and span_in(bay_word) is some(bays)
+    and bays.has_short_bay(bay)
+    and span_in(row_word) is some(rows)
+    and rows.has(row)
+    and span_in(tier_word) is some(tiers)
+    and tiers.has(tier)
+    and tier % 2 == 0
+}
+
+spec fn is_cover_line(words: [List<u8>]) -> Bool { words.size > 0 and words[0] == "cover" }
+
+spec fn gives_cover(words: [List<u8>], ship: Ship, cover: Block) -> Bool {
+  [_, _, bay_word, _, _, from_word, _, _, to_word] = words else return false
+  is_cover_line(words)
+    and span_in(bay_word) is some(bays)
+    and span_in(from_word) is some(from)
+    and span_in(to_word) is some(to)
+    and ship.is_cover_for(cover, bays, from.first, to.first)
+}
+
+spec fn has_slots_of(ship: Ship, given: [Entry]) -> Bool {
+  every level: Level, bay: Int, row: Int, tier: Int {
+    ship.has_slot_in(level, bay, row, tier)
+      == any entry in given { gives_slot(entry.words, level, bay, row, tier) }
+  }
+}
+
+spec fn has_covers_of(ship: Ship, given: [Entry]) -> Bool {
+  ship.covers.size == given.size
+    and every at, entry in given { gives_cover(entry.words, ship, ship.covers[at]) }
 }

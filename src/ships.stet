@@ -68,6 +68,10 @@ pub spec fn Ship.has_stack(self, level: Level, bay: Int, row: Int) -> Bool {
   }
 }
 
+pub spec fn Ship.has_same_slots_as(self, other: Ship) -> Bool {
+  identical(@stacks, other.stacks) and identical(@tiers, other.tiers)
+}
+
 pub type BadLayout =
   | even_bay
   | odd_tier
@@ -260,7 +264,7 @@ pub fn Ship.add_cover(edit self, bays: Span, from_row: TwoDigits, to_row: TwoDig
       and @is_cover_for(cover, bays, from_row, to_row)
   }
 
-  claim identical(@stacks, old @stacks) and identical(@tiers, old @tiers)
+  claim @has_same_slots_as(old self)
   claim if fails { @covers == old @covers }
 
   if not are_short_bays(bays) { fail BadLayout.even_bay }
