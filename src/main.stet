@@ -5,6 +5,7 @@ import system
 import ./codes { Code }
 import ./entries { BadFile }
 import ./lifts
+import ./problems { is_sound }
 import ./profiles
 import ./stows { Stow }
 import ./wording
@@ -58,29 +59,60 @@ fn load(profile: cli.File, positions: cli.FileOrDash) -> Stow {
   }
 }
 
+spec fn listing(lines: [Text]) -> [u8] { lines.flat_map(line => "{line}\n".bytes) }
+
 fn print_lines(lines: [Text]) {
+  claim if succeeds { io.printed() == listing(lines) } else { fails Stop { exit_code: 3, .. } }
+
   io.with_stdout(add => for line in lines { add("{line}\n") }) catch e {
     fail Stop { exit_code: exit_output_lost, messages: ["the output is incomplete: {e.text()}"] }
   }
 }
 
 fn describe(stow: Stow) -> u8 {
-  print_lines(stow.counts.map((code, _) => wording.describe(stow, code)))
+  claim if succeeds {
+    result == 0
+      and io.printed() == listing(stow.counts.keys().map(code => wording.describe(stow, code)))
+  }
+
+  print_lines(stow.counts.keys().map(code => wording.describe(stow, code)))
   exit_ok
 }
 
 fn check(stow: Stow) -> u8 {
-  problems = wording.problem_lines(stow)
-  if problems.is_empty() {
+  claim if succeeds {
+    result == if is_sound(stow) { 0 } else { 1 }
+  } else {
+    print_lines failed _ and fails Stop { exit_code: 3, .. }
+  }
+
+  claim if succeeds and not is_sound(stow) { io.printed() == listing(wording.problem_lines(stow)) }
+
+  lines = wording.problem_lines(stow)
+  if lines.is_empty() {
     print_lines(["no problems in {stow.counts.size.with_noun("box", "boxes")}"])
     return exit_ok
   }
 
-  print_lines(problems)
+  print_lines(lines)
   exit_bad_stow
 }
 
 fn lift(stow: Stow, wanted: Code) -> u8 {
+  claim if not stow.has(wanted) {
+    fails Stop { exit_code: 2, .. }
+  } else if print_lines failed _ {
+    fails Stop { exit_code: 3, .. }
+  } else if is_sound(stow) {
+    succeeds and result == 0
+  } else {
+    fails Stop { exit_code: 1, .. }
+  }
+
+  claim if succeeds or fails Stop { exit_code: 1, .. } {
+    io.printed() == listing(lifts.lifting_list(stow, wanted).map(code => "{code}"))
+  }
+
   if not stow.has(wanted) { fail refuse(wording.not_on_board(stow, wanted)) }
   print_lines(lifts.lifting_list(stow, wanted).map(code => "{code}"))
 
@@ -103,6 +135,15 @@ fn run(command: Command) -> u8 {
 }
 
 fn main() -> u8 {
+  // What a command prints is all that's printed, and its exit code is the program's.
+  claim print_lines.calls.size <= 1
+  claim never uses Stdout except [print_lines, cli.read, cli.report]
+  claim every check(_) returned code { result == code }
+  claim every lift(_, _) returned code { result == code }
+  claim every lift(_, _) failed stop { result == stop.exit_code }
+  claim if print_lines failed _ { result == 3 }
+  claim if load failed _ { result == 2 and print_lines never called }
+
   command = cli.read<Command>("slots") catch e { return cli.report(e) }
   run(command) catch stop {
     for message in stop.messages { Log.line("slots: {system.unquoted_line(message)}") }

@@ -93,3 +93,17 @@ pub fn unsupported(stow: Stow) -> List<Code> {
     gap_under(stow, code, :fore) is not none or gap_under(stow, code, :aft) is not none
   })
 }
+
+pub spec fn collide(a: Code, b: Code) -> Bool {
+  a != b and a.row == b.row and a.tier == b.tier and share_a_bay(a, b)
+}
+
+// Every box is listed once, is held up at both ends, and has its space to itself.
+pub spec fn is_sound(stow: Stow) -> Bool {
+  every code, count in stow.counts {
+    count == 1
+      and is_held_up(stow, code, :fore)
+      and is_held_up(stow, code, :aft)
+      and every other, _ in stow.counts { not collide(code, other) }
+  }
+}

@@ -38,9 +38,41 @@ pub fn not_on_board(stow: Stow, code: Code) -> Text {
 
 // Returns one line for each problem.
 pub fn problem_lines(stow: Stow) -> List<Text> {
-  problems.repeated(stow).map(code => "overlap: {code} is listed {stow.count(code)} times")
-    + problems.overlaps(stow).map(overlap_line)
-    + problems.unsupported(stow).map(code => unsupported_line(stow, code))
+  claim result.is_empty() == problems.is_sound(stow)
+
+  // Each problem that's found has its line, and there are no more lines than that.
+  claim every code in problems.repeated(stow) {
+    result.has("overlap: {code} is listed {stow.count(code)} times")
+  }
+
+  claim every overlap in problems.overlaps(stow) { result.has(overlap_line(overlap)) }
+  claim every code in problems.unsupported(stow) { result.has(unsupported_line(stow, code)) }
+  claim result.size
+    == problems.repeated(stow).size + problems.overlaps(stow).size + problems.unsupported(stow).size
+
+  repeated = problems.repeated(stow)
+  overlaps = problems.overlaps(stow)
+  unsupported = problems.unsupported(stow)
+
+  prove if repeated.first() is some(code) { repeated.has(code) and not problems.is_sound(stow) }
+  prove if unsupported.first() is some(code) {
+    unsupported.has(code) and not problems.is_sound(stow)
+  }
+
+  prove if overlaps.first() is some(Overlap { fore, aft }) {
+    overlaps.has(Overlap { fore, aft }) and not problems.is_sound(stow)
+  }
+
+  prove every a: Code, b: Code {
+    if overlaps.is_empty() and stow.has(a) and stow.has(b) { not problems.collide(a, b) }
+  } by {
+    prove not overlaps.has(Overlap { fore: a, aft: b })
+    prove not overlaps.has(Overlap { fore: b, aft: a })
+  }
+
+  repeated.map(code => "overlap: {code} is listed {stow.count(code)} times")
+    + overlaps.map(overlap_line)
+    + unsupported.map(code => unsupported_line(stow, code))
 }
 
 fn overlap_line(overlap: Overlap) -> Text {
