@@ -1,6 +1,7 @@
 // These tests run the real main on a simulated machine.
 import server/scenarios { CommandResult, run_command, start_command }
-import ./model
+import ./model { Box }
+import ./samples { Sample, fixed_seeds }
 
 // The hold has a center row and the deck has none, so their rows are half a box apart.
 const profile = """
@@ -220,69 +221,103 @@ test "a reader that goes away ends the tool with 141" with scenarios {
   })
 }
 
-// Runs `scene` with the files "ship" and "list", and gives it the different boxes in the list.
-fn with_stow(design: model.Design, drawn: [model.Box], scene: fn([model.Box])) {
-  boxes = Set.of(drawn.filter(box => design.has_room_for(box))).keys()
-  with_tool(() => {
-    scenarios.write_file("ship", design.profile())
-    scenarios.write_file("list", codes_of(boxes).join("\n"))
-    scene(boxes)
+fn Sample.codes(self, boxes: [Box]) -> List<Text> { boxes.map(box => @design.code(box)) }
+
+fn as_output(texts: [Text]) -> Text { texts.map(text => "{text}\n").join("") }
+
+const row_names = [
+  "center row",
+  "1st row to starboard",
+  "1st row to port",
+  "2nd row to starboard",
+  "2nd row to port",
+]
+
+fn Sample.description(self, box: Box) -> Text {
+  length = if box.bays().size == 1 { "short box in bay" } else { "long box in bays" }
+  bays = box.bays().map(bay => bay.zero_pad(2)).join(" and ")
+  tier = ["1st", "2nd", "3rd"][box.layer - @design.lowest_layer_around(box.layer)]
+  level = if model.is_on_deck(box.layer) { "on deck" } else { "in the hold" }
+  sides = [-2, 2].map(strips => {
+    beside = @boxes().filter(other => @design.would_hit(box, other, strips))
+    if beside.is_empty() { "nothing" } else { @codes(beside).sorted().join(" and ") }
   })
+
+  "{@design.code(box)}: {length} {bays}, {row_names[box.row]}, {tier} tier {level};"
+    + " {sides[0]} to port, {sides[1]} to starboard"
 }
 
-fn codes_of(boxes: [model.Box]) -> List<Text> { boxes.map(box => box.code()) }
-
-// The six-digit words in a line.
-fn codes_in(line: Str) -> List<Text> {
-  line.words()
-    .filter(word => word.size == 6 and word.parse_digits(10) is not none)
-    .map(word => "{word}")
-}
-
-test "describe agrees with the model on neighbors" (design: model.Design, drawn: List<model.Box>)
-    with scenarios {
-  with_stow(design, drawn, boxes => {
-    output = run_command("describe ship list").stdout
-    expect output.lines().size == boxes.size
-    for at, line in output.lines() {
-      (_, some(sides)) = line.cut(';') else panic("a description ends with its neighbors")
-      expected = [-2, 2].map(strips => {
-        codes_of(boxes.filter(other => design.would_hit(boxes[at], other, strips))).sorted()
-      })
-
-      expect sides.split(',').map(codes_in) == expected
-    }
-  })
-}
-
-test "check agrees with the model" (design: model.Design, drawn: List<model.Box>) with scenarios {
-  with_stow(design, drawn, boxes => {
-    var expected = List<Text>()
-    for box in boxes {
-      if not model.is_supported(boxes, box) { expected.push("unsupported: {box.code()}") }
-      for other in boxes {
-        if box.code() < other.code() and design.would_hit(box, other, 0) {
-          expected.push("overlap: {box.code()} and {other.code()}")
-        }
+// What `check` should print, without its reasons for calling a box unsupported.
+fn Sample.problem_lines(self) -> List<Text> {
+  var repeated = List<Text>(), overlaps = List<Text>(), unsupported = List<Text>()
+  boxes = @boxes()
+  for box in boxes {
+    code = @design.code(box)
+    times = @listed.count(other => other == box)
+    if times > 1 { repeated.push("overlap: {code} is listed {times} times") }
+    if not @design.is_supported(boxes, box) { unsupported.push("unsupported: {code}") }
+    for aft in boxes.filter(other => other.bay > box.bay).sorted_by(other => other.bay) {
+      if not @design.would_hit(box, aft, 0) { continue }
+      for bay in box.bays().filter(bay => aft.bays().has(bay)) {
+        overlaps.push("overlap: {code} and {@design.code(aft)} both take up bay {bay.zero_pad(2)}")
       }
     }
+  }
 
-    run = run_command("check ship list")
-    expect run.exit_code == if expected.is_empty() { 0 } else { 1 }
-    if expected.is_empty() { return }
+  repeated + overlaps + unsupported
+}
 
-    reported = run.stdout.lines().map(line => "{line.cut_text(" has ").0.cut_text(" both ").0}")
-    expect reported.sorted() == expected.sorted()
+fn compare_describe(sample: Sample) {
+  expect run_command("describe ship list")
+    == CommandResult { stdout: as_output(sample.boxes().map(box => sample.description(box))) }
+}
+
+fn compare_check(sample: Sample) {
+  expected = sample.problem_lines()
+  run = run_command("check ship list")
+  if expected.is_empty() {
+    expect run
+      == CommandResult { stdout: "no problems in {sample.listed.size.with_noun("box", "boxes")}\n" }
+    return
+  }
+
+  expect run.exit_code == 1
+  expect run.stdout.lines().map(line => "{line.cut_text(" has ").0}") == expected
+}
+
+fn compare_lift(sample: Sample) {
+  boxes = sample.boxes()
+  count = sample.problem_lines().size
+  warning = "slots: don't rely on this list: check finds {count.with_noun("problem", "problems")}\n"
+  for wanted in boxes {
+    expect run_command("lift ship list {sample.design.code(wanted)}") == CommandResult {
+      exit_code: if count == 0 { 0 } else { 1 },
+      stdout: as_output(sample.codes(sample.design.to_lift(boxes, wanted))),
+      stderr: if count == 0 { "" } else { warning },
+    }
+  }
+}
+
+fn compare_with_model(sample: Sample) {
+  with_tool(() => {
+    scenarios.write_file("ship", sample.profile)
+    scenarios.write_file("list", sample.codes(sample.listed).join("\n"))
+    compare_describe(sample)
+    compare_check(sample)
+    compare_lift(sample)
   })
 }
 
-test "lift agrees with the model" (design: model.Design, drawn: List<model.Box>) with scenarios {
-  with_stow(
-    design,
-    drawn,
-    boxes => for wanted in boxes.first_items(4) {
-      expected = codes_of(design.to_lift(boxes, wanted)).map(code => "{code}\n").join("")
-      expect run_command("lift ship list {wanted.code()}").stdout == expected
-    },
-  )
+test "each command agrees with the model, on the fixed seeds" with scenarios {
+  compare_with_model(samples.draw(each(0..fixed_seeds)))
+}
+
+test "each command agrees with the model, on generated seeds" (seed: Int) with scenarios {
+  compare_with_model(samples.draw(seed))
+}
+
+test "the fixed seeds have sound stows, and stows with just one problem" {
+  counts = List.filled_by(fixed_seeds, seed => samples.draw(seed).problem_lines().size)
+  expect counts.count(count => count == 0) >= 3
+  expect counts.count(count => count == 1) >= 3
 }

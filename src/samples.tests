@@ -1,0 +1,142 @@
+// Draws the model's ships and stows from a seed. A box is drawn to suit the ship and the boxes
+// before it, since boxes that were generated one by one would seldom fit, or make a sound stow.
+import random { Rng }
+import ./model { Box, Cover, Design, Stacks, deck_layer, layer_count }
+
+// Every run tries the seeds below this one, as well as generated ones.
+pub const fixed_seeds = 40
+
+pub data Sample { design: Design, profile: Text, listed: List<Box> }
+
+// The different boxes, in the order listed.
+pub fn Sample.boxes(self) -> List<Box> { Set.of(@listed).keys() }
+
+pub fn draw(seed: Int) -> Sample {
+  var rng = random.new(u64.wrap(seed))
+  design = draw_design(edit rng)
+  var lines = design.profile_lines()
+  rng.shuffle(edit lines)
+  Sample { design, profile: lines.join("\n"), listed: draw_boxes(edit rng, design) }
+}
+
+const short_bays = [1, 3, 5, 7]
+
+// Some numbers that are next to each other in the list.
+fn draw_run(edit rng: Rng, numbers: [Int]) -> List<Int> {
+  (a, b) = (rng.below(numbers.size), rng.below(numbers.size))
+  copy numbers[min(a, b)..max(a, b) + 1]
+}
+
+fn draw_design(edit rng: Rng) -> Design {
+  // The deck's tiers may follow straight on from the hold's.
+  var design = Design {
+    tiers: if rng.below(2) == 0 { [2, 4, 6, 8, 10, 12] } else { [2, 4, 6, 82, 84, 86] },
+  }
+
+  for layers in [[0, 1, 2], [3, 4, 5]] {
+    rows: List<Int> = if rng.below(3) == 0 { [1, 2, 3, 4] } else { [0, 1, 2, 3, 4] }
+    if rng.below(4) == 0 {
+      design.stacks.push(Stacks { bays: copy short_bays[..], rows, layers: copy layers[..] })
+      continue
+    }
+
+    for _ in 0..20 {
+      given = Stacks {
+        bays: draw_run(edit rng, short_bays),
+        rows: draw_run(edit rng, rows),
+        layers: draw_run(edit rng, layers),
+      }
+
+      is_new =
+        given.bays.all(bay => given.rows.all(row => design.stack(bay, row, layers[0]).is_empty()))
+      if is_new { design.stacks.push(given) }
+    }
+  }
+
+  cover_limit = rng.below(6)
+  for _ in 0..20 {
+    cover = Cover {
+      bays: draw_run(edit rng, short_bays),
+      from_row: rng.below(5),
+      to_row: rng.below(5),
+    }
+
+    if design.covers.size < cover_limit and design.can_have(cover) { design.covers.push(cover) }
+  }
+
+  design
+}
+
+// Every place that a drawn ship could have, and those just beyond its bow, stern and side.
+pub fn all_places() -> List<Box> {
+  var places = List<Box>()
+  for layer in 0..layer_count {
+    for bay in 0..=9 {
+      for row in 0..=5 { places.push(Box { bay, row, layer }) }
+    }
+  }
+
+  places
+}
+
+// Loads a sound stow from the bottom up, and then makes no mistake in it, or one, or many.
+fn draw_boxes(edit rng: Rng, design: Design) -> List<Box> {
+  var places = all_places().filter(box => design.has_room_for(box)), boxes = List<Box>()
+  rng.shuffle(edit places)
+  fullness = 1 + rng.below(4)
+  for box in places.sorted_by(box => box.layer) {
+    if rng.below(4) >= fullness or not design.is_supported(boxes, box) { continue }
+    if not boxes.any(other => design.would_hit(box, other, 0)) { boxes.push(box) }
+  }
+
+  for _ in 0..[0, 1, 15][rng.below(3)] {
+    if rng.below(3) == 0 and not boxes.is_empty() {
+      boxes.remove(rng.below(boxes.size))
+    } else {
+      boxes.push(places[rng.below(places.size)])
+    }
+  }
+
+  rng.shuffle(edit boxes)
+  boxes
+}
+
+type HardCase =
+  | on_a_raised_bottom
+  | across_a_step
+  | center_row_in_some_bays
+  | lifted_off_one_of_two_covers
+  | listed_twice
+
+fn Sample.meets(self, case: HardCase, box: Box) -> Bool {
+  bottoms = box.bays().map(bay => @design.stack(bay, box.row, box.layer)[0])
+  match case {
+    :on_a_raised_bottom =>
+      bottoms.has(box.layer) and box.layer > @design.lowest_layer_around(box.layer)
+    :across_a_step => bottoms.has(box.layer) and bottoms.min() != bottoms.max()
+    :center_row_in_some_bays => @listed.any(other => {
+      other.layer == box.layer
+        and @design.strips(other.bays()[0], box.layer) != @design.strips(box.bays()[0], box.layer)
+    })
+    :lifted_off_one_of_two_covers => box.layer == deck_layer and @bridges_to_a_cover_that_stays(box)
+    :listed_twice => @listed.count(other => other == box) > 1
+  }
+}
+
+// Whether a box stands on two separate covers, and some box in the hold is under only one of them.
+fn Sample.bridges_to_a_cover_that_stays(self, box: Box) -> Bool {
+  areas = @design.covers_meeting(@design.footprint(box)).map(cover => @design.area(cover))
+  in_hold = @listed.filter(other => other.layer < deck_layer).map(other => @design.footprint(other))
+  areas.any(lifted => areas.any(stays => {
+    not lifted.has_any(stays)
+      and in_hold.any(under => under.has_any(lifted) and not under.has_any(stays))
+  }))
+}
+
+test "the fixed seeds meet each hard case several times" {
+  drawn = List.filled_by(fixed_seeds, seed => draw(seed))
+  rare = HardCase.all.filter(
+    case => drawn.count(sample => sample.listed.any(box => sample.meets(case, box))) < 3
+  )
+  expect rare == []
+}
