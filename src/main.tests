@@ -136,6 +136,16 @@ test "lift clears the hatch covers over a box in the hold, and no others" with s
   })
 }
 
+test "a box on two covers comes off for either, and the other cover stays loaded" with scenarios {
+  with_tool(() => {
+    covers = "cover bays 01 from row 06 to row 05\ncover bays 03 from row 06 to row 05"
+    scenarios.write_file("covered", "{profile}\n{covers}")
+    scenarios.write_file("list", "010002 030002 020582 010682 030682")
+    expect run_command("lift covered list 010002") == CommandResult { stdout: "010682\n020582\n" }
+    expect run_command("lift covered list 030002") == CommandResult { stdout: "020582\n030682\n" }
+  })
+}
+
 test "lift warns when the stow has problems" with scenarios {
   with_tool(() => {
     expect run_command("lift ship - 010182", input: "010182 010186 010186") == CommandResult {
@@ -194,6 +204,17 @@ test "a code that names no place is refused, and nothing else is printed" with s
           "slots: standard input: line 4: 010082: bay 01 has no slot in that row and tier",
         ]),
       }
+  })
+}
+
+test "a long box is refused where only one of its bays has a center row" with scenarios {
+  with_tool(() => {
+    scenarios.write_file("mixed", "{profile}\ndeck bays 01 rows 00 tiers 82")
+    expect run_command("check mixed -", input: "020182") == CommandResult {
+      exit_code: 2,
+      stderr: "slots: standard input: line 1: 020182: only one of its two bays has a center row,"
+        + " so their rows don't line up\n",
+    }
   })
 }
 
@@ -298,6 +319,20 @@ fn compare_lift(sample: Sample) {
   }
 }
 
+// Lists every place, one on each line. Just those that the ship has no room for are refused.
+fn compare_refusals(sample: Sample) {
+  places = samples.all_places()
+  var expected = List<Text>()
+  for at, box in places {
+    if sample.design.has_room_for(box) { continue }
+    expected.push("slots: standard input: line {at + 1}: {sample.design.code(box)}")
+  }
+
+  run = run_command("check ship -", input: sample.codes(places).join("\n"))
+  expect (run.exit_code, run.stdout) == (2, "")
+  expect run.stderr.lines().map(line => "{line.cut_last(':').0}") == expected
+}
+
 fn compare_with_model(sample: Sample) {
   with_tool(() => {
     scenarios.write_file("ship", sample.profile)
@@ -305,6 +340,7 @@ fn compare_with_model(sample: Sample) {
     compare_describe(sample)
     compare_check(sample)
     compare_lift(sample)
+    compare_refusals(sample)
   })
 }
 

@@ -26,5 +26,12 @@ expect_text out '020182: long box in bays 01 and 03, 1st row to starboard, 1st t
 expect_exit 2 "$PROGRAM" describe ship missing
 expect_text err 'no such file or folder'
 
+# A list that couldn't be written mustn't pass for an empty one.
+if [ -w /dev/full ]; then
+  echo '020182 020184' > positions
+  expect_exit 3 sh -c '"$PROGRAM" lift ship positions 020182 > /dev/full'
+  expect_text err 'the output is incomplete'
+fi
+
 expect_exit 0 "$PROGRAM" --help
 expect_text out usage
