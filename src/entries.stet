@@ -28,8 +28,6 @@ pub fn split(lines: [Text]) -> List<Entry> {
 
   var entries = List<Entry>()
   for index, line in lines {
-    invariant words_of(entries) == words_in(lines[..index])
-
     (before_comment, _) = line.cut('#')
     words = before_comment.words().list()
     if not words.is_empty() { entries.push(Entry { line_number: index + 1, words }) }

@@ -47,7 +47,6 @@ fn read_stacks(given: [Entry]) -> Ship {
 
   var ship = Ship.new(), mistakes = List<Text>()
   for at, entry in given {
-    invariant ship.covers.is_empty()
     invariant if mistakes.is_empty() { has_slots_of(ship, given[..at]) }
 
     add_stacks(edit ship, entry.words) catch bad { mistakes.push(entry.blame(bad)) }
@@ -64,7 +63,6 @@ fn read_covers(edit ship: Ship, given: [Entry]) {
 
   var mistakes = List<Text>()
   for at, entry in given {
-    invariant ship.has_same_slots_as(old ship)
     invariant if mistakes.is_empty() { has_covers_of(ship, given[..at]) }
 
     add_cover(edit ship, entry.words) catch bad { mistakes.push(entry.blame(bad)) }

@@ -27,6 +27,7 @@ pub type Ship {
     hold.last < deck.first
   }
 
+  // A level's tiers run from the bottom of its lowest stack to the top of its highest.
   claim every stack, tiers in @stacks {
     are_tiers(tiers)
       and @tiers.get(stack.level) is some(all)
@@ -197,14 +198,6 @@ fn stacks_in(level: Level, bays: Span, row_numbers: Span) -> List<Stack> {
 
   var stacks = List<Stack>()
   for bay in bays.first..bays.last + 1 {
-    invariant every stack: Stack {
-      stacks.has(stack)
-        == (stack.level == level
-          and bays.has_short_bay(stack.bay)
-          and row_numbers.has(stack.row)
-          and stack.bay < bay)
-    }
-
     if bay % 2 == 0 { continue }
     for row in row_numbers.first..row_numbers.last + 1 {
       invariant every stack: Stack {

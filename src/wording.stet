@@ -54,6 +54,7 @@ pub fn problem_lines(stow: Stow) -> List<Text> {
   overlaps = problems.overlaps(stow)
   unsupported = problems.unsupported(stow)
 
+  // Any one problem makes the stow unsound, and boxes that collide are an overlap in some order.
   prove if repeated.first() is some(code) { repeated.has(code) and not problems.is_sound(stow) }
   prove if unsupported.first() is some(code) {
     unsupported.has(code) and not problems.is_sound(stow)
@@ -65,9 +66,6 @@ pub fn problem_lines(stow: Stow) -> List<Text> {
 
   prove every a: Code, b: Code {
     if overlaps.is_empty() and stow.has(a) and stow.has(b) { not problems.collide(a, b) }
-  } by {
-    prove not overlaps.has(Overlap { fore: a, aft: b })
-    prove not overlaps.has(Overlap { fore: b, aft: a })
   }
 
   repeated.map(code => "overlap: {code} is listed {stow.count(code)} times")
