@@ -13,13 +13,16 @@
 1. A code is read as the place that it names: bay, row and tier, with odd rows to starboard. A code
    that names no place on this ship is refused, and never skipped.
 2. A long box takes up both of its short bays. Any two boxes that need the same space are reported,
-   and no others.
+   once, and no others.
 3. A box is reported as unsupported exactly when one of its ends has nothing to stand on.
 4. A box's neighbors are the boxes physically beside it, across the centerline too, whatever their
    numbers.
 5. Once the boxes on a lifting list are off, nothing is left above the wanted box, and no box came
    off that wasn't in the way.
-6. A lifting list never names a box before one that rests on it.
+6. A lifting list never names a box twice, or before one that rests on it.
+7. The ship has the slots and covers that its profile gives, and no others. All of its hold is below
+   all of its deck.
+8. `check` and `lift` never exit with 0 if the stow has an overlap or an unsupported box.
 
 ## Other rules that a user would notice
 - If either file has a mistake, nothing is printed but the first mistake on each bad line. A

@@ -45,18 +45,39 @@ Give `-` to read them from standard input. **The ship profile** has lines like t
   that are straight above count as being in the way.
 
 ## What's proved, and what's tested
-Proved, for any ship and any boxes on it:
-- Any six digits, and nothing else, are read as a code with those digits. A box is taken on board
-  exactly when the ship has slots in line for both its ends.
-- The overlaps found are exactly the boxes that share a short bay in the same row and tier, and the
-  codes listed twice or more.
-- A box is found unsupported exactly when one of its ends stands neither on the ship nor on the same
-  end of a box.
-- A box's neighbors are exactly the boxes in its tier that share a short bay with it and lie one
-  box's width to the side. Odd rows are to starboard.
-- A lifting list has every box that's over the wanted one or over another on the list, directly or
-  by way of a hatch cover, and no other box. It never names a box before a higher one.
+Proved, for any profile and any list of positions, once they've been split into lines:
+- **The ship.** If a profile is accepted, the ship has just the slots and the covers that its lines
+  give, and each cover has its line's bays and ends at the outer sides of its two rows. Every slot
+  in the hold is below every slot on deck, and the covers are between them.
+- **The codes.** Any six digits, and nothing else, are read as a code with those digits. A list is
+  accepted exactly when every word outside its comments is a code, and the ship has slots in line
+  for both ends of each. Each is then counted as often as it's written, so none is skipped.
+- **Overlaps.** Those found are exactly the boxes that share a short bay in the same row and tier,
+  and the codes listed twice or more. Each is found once.
+- **Support.** A box is found unsupported, once, exactly when one of its ends is neither at the
+  bottom of its stack nor on the same end of a box.
+- **Neighbors.** They are exactly the boxes in a box's tier that share a short bay with it and lie
+  one box's width to the side. Odd rows are to starboard.
+- **Lifting.** A list has every box that's over the wanted one or over another on the list, directly
+  or by way of a hatch cover, and no other box. It names each once, and never before a higher one,
+  so the deck comes before the hold, and each box is free when its turn comes.
+- **What's printed.** Unless output is lost, `describe` prints a line for each different code,
+  `check` a line for each problem, and `lift` just its list. `check`, and `lift` of a listed box,
+  then exit with 0 if the stow has no overlap and no unsupported box, and with 1 if it has. A file
+  that's refused gives 2 and no output, `lift` of a box that isn't listed gives 2, and a write that
+  fails gives 3.
 
-Only tested: reading the two files, building and looking up the ship's slots and covers, that a
-lifting list has no repeats, the wording, and the exit codes. The commands are also compared with a
-simple grid model on generated stows, and run on the largest ship that six digits can number.
+The proofs stop there, and these are only tested:
+- Reading the command line, reading the files and splitting them into lines, and handing the right
+  ones to the right command.
+- Which profiles are accepted. That's proved of a line's numbers, but not of how the line is spelled.
+- What each description, problem line and error says, including the codes, the line numbers and the
+  "2nd tier" in it.
+
+All three commands are also compared with a simple grid model, on generated ships and stows. Those
+have stacks that begin at different tiers, a center row in only some bays, boxes that stand on two
+covers and repeated codes, and a test checks that each of those comes up. The commands are also run
+on the largest ship that six digits can number.
+
+Checked at run time, with a panic if a bug broke them: that a ship gets no stacks after its first
+cover, and that only a box on board is asked for its neighbors or its support.
