@@ -70,7 +70,7 @@ Proved, for any profile and any list of positions, once they've been split into 
 The proofs stop there, and these are only tested:
 - Reading the command line, reading the files and splitting them into lines, and handing the right
   ones to the right command.
-- Which profiles are accepted. That's proved of a line's numbers, but not of how the line is spelled.
+- Which profiles are accepted. That's proved of a line's numbers, but not of how it's spelled.
 - What each description, problem line and error says, including the codes, the line numbers and the
   "2nd tier" in it.
 

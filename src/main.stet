@@ -75,7 +75,7 @@ fn describe(stow: Stow) -> u8 {
       and io.printed() == listing(stow.counts.keys().map(code => wording.describe(stow, code)))
   }
 
-  print_lines(stow.counts.keys().map(code => wording.describe(stow, code)))
+  print_lines(stow.counts.map((code, _) => wording.describe(stow, code)))
   exit_ok
 }
 
