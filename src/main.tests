@@ -193,6 +193,21 @@ test "a comment ends with its line, however lines end" with scenarios {
   })
 }
 
+test "a comment hides no box or cover in text from a mainframe or a word processor" with scenarios {
+  with_tool(() => {
+    expect run_command("check ship -", input: "# Voyage 12\u{85}010182\u{85}010182\u{85}")
+      == CommandResult { exit_code: 1, stdout: "overlap: 010182 is listed 2 times\n" }
+
+    expect run_command("lift ship - 010182", input: "010182 # reefer\u{2028}010184\n")
+      == CommandResult { stdout: "010184\n" }
+
+    cover = "cover bays 01-03 from row 04 to row 03"
+    scenarios.write_file("covered", "{profile}\n# Hatch 1\u{2028}{cover}\n")
+    expect run_command("lift covered - 010002", input: "010002 030382")
+      == CommandResult { stdout: "030382\n" }
+  })
+}
+
 test "a code that names no place is refused, and nothing else is printed" with scenarios {
   with_tool(() => {
     expect run_command("describe ship -", input: "010002\n10002\n080102\n010082\n")
