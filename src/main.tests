@@ -1,4 +1,5 @@
 // These tests run the real main on a simulated machine.
+import extra/ucd/breaks
 import server/scenarios { CommandResult, run_command, start_command }
 import ./model { Box }
 import ./samples { Sample, fixed_seeds }
@@ -205,6 +206,29 @@ test "a comment hides no box or cover in text from a mainframe or a word process
     scenarios.write_file("covered", "{profile}\n# Hatch 1\u{2028}{cover}\n")
     expect run_command("lift covered - 010002", input: "010002 030382")
       == CommandResult { stdout: "030382\n" }
+  })
+}
+
+// Unicode's own rules say where a reader sees a new line begin.
+fn breaks_a_line(character: Char) -> Bool {
+  breaks.line_segments("a{character}b").first() is some(segment)
+    and segment.break_kind == :mandatory
+    and not segment.text.contains("b")
+}
+
+test "a comment ends at each of Unicode's line breaks, and at no other character" with scenarios {
+  // Each character is followed by its name, which is refused by that name if it's read as a code.
+  var input = "", expected = List<Text>()
+  for number in 0..=0x206f {  // To the end of General Punctuation, which has the last line break.
+    character = Char.of(u32(number)) else panic("surrogates come later")
+    name = "U+{number.hex(4)}"
+    input.add("# note{character}{name}\n")
+    if breaks_a_line(character) { expected.push("\"{name}\"") }
+  }
+
+  with_tool(() => {
+    refusals = run_command("check ship -", input: input).stderr
+    expect refusals.lines().map(line => "{line.cut_text(" not ").1 else line}") == expected
   })
 }
 
