@@ -28,7 +28,8 @@
 - If either file has a mistake, nothing is printed but the first mistake on each bad line. A
   profile's covers are looked at once its other lines are right, and no line is refused for
   clashing with one that was itself refused.
-- In both files, a line ends with LF, CR LF or a CR by itself.
+- In both files, a line and its comment end with CR LF or any one of Unicode's line breaks: LF, VT,
+  FF, CR, NEL, LS or PS. A page break (FF) that's next to an LF or a CR LF doesn't count as a line.
 - A code that's listed more than once is an overlap. It's described and lifted only once.
 - Only the box with the gap under it is called unsupported, and not the boxes on top of it.
 - A deck box doesn't need anything in the hold beneath it.

@@ -180,7 +180,7 @@ test "a list may be empty, or come from a Windows editor" with scenarios {
 }
 
 test "a comment ends with its line, however lines end" with scenarios {
-  line_end = each("\n", "\r\n", "\r")
+  line_end = each("\n", "\r\n", "\r", "\u{85}", "\u{c}", "\n\u{c}", "\u{c}\r\n")
   with_tool(() => {
     input = ["010002 # reefer", "", "010002 # tank", ""].join(line_end)
     expect run_command("check ship -", input: input)
