@@ -43,7 +43,11 @@ fn tens_digit(number: TwoDigits) -> u8 { '0' + u8(number / 10) }
 fn ones_digit(number: TwoDigits) -> u8 { '0' + u8(number % 10) }
 
 pub Code is Shown {
-  fn text(self) -> Text { @digits().utf8_lossy() }
+  fn text(self) -> Text {
+    claim Code.parse(result) == self
+
+    @digits().utf8_lossy()
+  }
 }
 
 pub fn Code.is_long(self) -> Bool { @bay % 2 == 0 }

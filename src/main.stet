@@ -80,6 +80,8 @@ fn describe(stow: Stow) -> u8 {
   claim if succeeds {
     result == 0
       and io.printed() == listing(stow.counts.keys().map(code => wording.describe(stow, code)))
+  } else {
+    print_lines failed _ and fails Stop { exit_code: 3, .. }
   }
 
   print_lines(stow.counts.map((code, _) => wording.describe(stow, code)))
@@ -145,11 +147,14 @@ fn main() -> u8 {
   // What a command prints is all that's printed, and its exit code is the program's.
   claim print_lines.calls.size <= 1
   claim never uses Stdout except [print_lines, cli.read, cli.report]
+  claim every describe(_) returned code { result == code }
   claim every check(_) returned code { result == code }
   claim every lift(_, _) returned code { result == code }
   claim every lift(_, _) failed stop { result == stop.exit_code }
   claim if print_lines failed _ { result == 3 }
-  claim if load failed _ { result == 2 and print_lines never called }
+  claim if load failed _ or read_lines failed _ or profiles.parse failed _ or stows.parse failed _ {
+    result == 2 and print_lines never called
+  }
 
   command = cli.read<Command>("slots") catch e { return cli.report(e) }
   run(command) catch stop {
