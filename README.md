@@ -24,7 +24,8 @@ Build it with `stet build`, which writes tmp/main. The examples call that `slots
     020004
 
 It exits with 0 if all is well, 1 if `check` or `lift` finds an overlap or an unsupported box, 2 for
-a bad command line or input, and 3 if its output couldn't be written.
+a bad command line or input, and 3 if its output couldn't be written. A closed pipe, as after
+`| head`, ends it quietly with 141.
 
 ## The two files
 In both, `#` begins a comment. **The positions** are codes, with spaces or line breaks between them.
@@ -42,7 +43,8 @@ Give `-` to read them from standard input. **The ship profile** has lines like t
 - Row 00 is the center row. Where a bay's hold or deck has none, rows 01 and 02 touch.
 - A `cover` line is a hatch cover, which lies under those two deck rows and all between them. To
   reach a box beneath it, all that stands on it comes off. Without `cover` lines, only deck boxes
-  that are straight above count as being in the way.
+  that are straight above count as being in the way. The same goes for any part of the hold that no
+  cover is over, so give every cover.
 
 ## What's proved, and what's tested
 Proved, for any profile and any list of positions, once they've been split into lines:
@@ -65,14 +67,14 @@ Proved, for any profile and any list of positions, once they've been split into 
   `check` a line for each problem, and `lift` just its list. `check`, and `lift` of a listed box,
   then exit with 0 if the stow has no overlap and no unsupported box, and with 1 if it has. A file
   that's refused gives 2 and no output, `lift` of a box that isn't listed gives 2, and a write that
-  fails gives 3.
+  fails gives 3, except to a closed pipe.
 
 The proofs stop there, and these are only tested:
 - Reading the command line, reading the files and splitting them into lines, and handing the right
   ones to the right command.
 - Which profiles are accepted. That's proved of a line's numbers, but not of how it's spelled.
 - What each description, problem line and error says, including the codes, the line numbers and the
-  "2nd tier" in it.
+  "2nd tier" in it, and what `check` prints when it finds no problems.
 
 All three commands are also compared with a simple grid model, on generated ships and stows. Those
 have stacks that begin at different tiers, a center row in only some bays, boxes that stand on two
