@@ -8,6 +8,14 @@
   they line up. A profile can't say that a bulkhead between bays 03 and 05 rules out bay 04.
 - **What has to come off the deck to reach a box in the hold?** Taken as what is straight above it,
   and all that stands on a hatch cover over it, if the profile gives its covers.
+- **Should `lift` warn of a hold box that's under no cover, on a ship that has covers?** Taken as no.
+  So if a `cover` line is forgotten, the list is short of what stands on that cover, and exits with 0.
+- **May covers overlap?** Taken as yes, since two may share the center row. Each counts by itself,
+  so if one lies on another, what stands only on the upper one isn't lifted for the lower one.
+- **Is an empty list of positions sound?** Taken as yes, since a ship can be empty. So `check` exits
+  with 0, and says "no problems in 0 boxes", if the command that was to feed it printed nothing.
+- **Can a bay have a gap where its center row would be,** as for a crane? Taken as no. Without row
+  00, its rows close up: 01 and 02 are neighbors, and no long box reaches a bay that has a row 00.
 
 ## Rules that must always hold
 1. A code is read as the place that it names: bay, row and tier, with odd rows to starboard. A code
