@@ -1,5 +1,5 @@
 // These tests run the real main on a simulated machine.
-import extra/ucd/breaks
+import unicode
 import server/scenarios { CommandResult, run_command, start_command }
 import ./model { Box }
 import ./samples { Sample, fixed_seeds }
@@ -209,11 +209,9 @@ test "a comment hides no box or cover in text from a mainframe or a word process
   })
 }
 
-// Unicode's own rules say where a reader sees a new line begin.
+// By Unicode's tables, white space either moves along a line or begins a new one.
 fn breaks_a_line(character: Char) -> Bool {
-  breaks.line_segments("a{character}b").first() is some(segment)
-    and segment.break_kind == :mandatory
-    and not segment.text.contains("b")
+  character.is_space() and character != '\t' and unicode.category(character) != :space_separator
 }
 
 test "a comment ends at each of Unicode's line breaks, and at no other character" with scenarios {
