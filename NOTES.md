@@ -8,8 +8,8 @@
   they line up. A profile can't say that a bulkhead between bays 03 and 05 rules out bay 04.
 - **What has to come off the deck to reach a box in the hold?** Taken as what is straight above it,
   and all that stands on a hatch cover over it, if the profile gives its covers.
-- **Should `lift` warn of a hold box that's under no cover, on a ship that has covers?** Taken as no.
-  So if a `cover` line is forgotten, the list is short of what stands on that cover, and exits with 0.
+- **Should `lift` warn of a hold box that's under no cover, if the ship has covers?** Taken as no.
+  So if a `cover` line is forgotten, `lift` leaves out boxes on that cover, and exits with 0.
 - **May covers overlap?** Taken as yes, since two may share the center row. Each counts by itself,
   so if one lies on another, what stands only on the upper one isn't lifted for the lower one.
 - **Is an empty list of positions sound?** Taken as yes, since a ship can be empty. So `check` exits
