@@ -35,3 +35,11 @@ fi
 
 expect_exit 0 "$PROGRAM" --help
 expect_text out usage
+
+# Help is output too, however it's asked for.
+if [ -w /dev/full ]; then
+  for request in '--help' '-h' 'help' 'help lift' 'lift --help'; do
+    expect_exit 3 sh -c '"$PROGRAM" $1 > /dev/full' sh "$request"
+    expect_text err 'the output is incomplete'
+  done
+fi
