@@ -156,6 +156,10 @@ fn main() -> u8 {
     result == 2 and print_lines never called
   }
 
+  // Only `print_lines` notices a write that fails, so `cli` mustn't print or exit by itself.
+  claim Console.line never called and Exit.quit never called
+  claim if result == 0 { print_lines returned _ }
+
   command = cli.read<Command>("slots") catch e { return cli.report(e) }
   run(command) catch stop {
     for message in stop.messages { Log.line("slots: {system.unquoted_line(message)}") }
