@@ -67,7 +67,7 @@ Proved, for any profile and any list of positions, once they've been split into 
   `check` a line for each problem, and `lift` just its list. `check`, and `lift` of a listed box,
   then exit with 0 if the stow has no overlap and no unsupported box, and with 1 if it has. A file
   that's refused gives 2 and no output, `lift` of a box that isn't listed gives 2, and a write that
-  fails gives 3, except to a closed pipe.
+  fails gives 3, even of the help, except to a closed pipe.
 
 The proofs stop there, and these are only tested:
 - Reading the command line, reading the files and splitting them into lines, and handing the right

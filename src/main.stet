@@ -132,7 +132,13 @@ fn lift(stow: Stow, wanted: Code) -> u8 {
   fail Stop { exit_code: exit_bad_stow, messages: [warning] }
 }
 
-fn run(command: Command) -> u8 {
+fn run() -> u8 {
+  command = cli.read<Command>("slots", prints_help: false) catch e {
+    if e.reason != :help { return cli.report(e) }
+    print_lines(e.help.map(line => "{line}"))
+    return exit_ok
+  }
+
   match command {
     :describe(ship, positions) => describe(load(ship, positions))
     :check(ship, positions) => check(load(ship, positions))
@@ -160,8 +166,7 @@ fn main() -> u8 {
   claim Console.line never called and Exit.quit never called
   claim if result == 0 { print_lines returned _ }
 
-  command = cli.read<Command>("slots") catch e { return cli.report(e) }
-  run(command) catch stop {
+  run() catch stop {
     for message in stop.messages { Log.line("slots: {system.unquoted_line(message)}") }
     stop.exit_code
   }
