@@ -1,21 +1,12 @@
 # Notes
 
 ## Open questions
-- **Is a short box on top of a long one supported?** Taken as no. A container stands on its corner
-  posts, and a long one has none at its middle. The same goes for a long box that is staggered over
-  two other long ones. A long box on two short ones is supported.
 - **Does every even bay exist?** Taken as yes, wherever the ship has both of its short slots and
   they line up. A profile can't say that a bulkhead between bays 03 and 05 rules out bay 04.
-- **What has to come off the deck to reach a box in the hold?** Taken as what is straight above it,
-  and all that stands on a hatch cover over it, if the profile gives its covers.
 - **Should `lift` warn of a hold box that's under no cover, if the ship has covers?** Taken as no.
   So if a `cover` line is forgotten, `lift` leaves out boxes on that cover, and exits with 0.
 - **May covers overlap?** Taken as yes, since two may share the center row. Each counts by itself,
   so if one lies on another, what stands only on the upper one isn't lifted for the lower one.
-- **Is an empty list of positions sound?** Taken as yes, since a ship can be empty. So `check` exits
-  with 0, and says "no problems in 0 boxes", if the command that was to feed it printed nothing.
-- **Can a bay have a gap where its center row would be,** as for a crane? Taken as no. Without row
-  00, its rows close up: 01 and 02 are neighbors, and no long box reaches a bay that has a row 00.
 
 ## Rules that must always hold
 1. A code is read as the place that it names: bay, row and tier, with odd rows to starboard. A code
@@ -39,6 +30,9 @@
 - In both files, a line and its comment end with CR LF or any one of Unicode's line breaks: LF, VT,
   FF, CR, NEL, LS or PS. A page break (FF) that's next to an LF or a CR LF doesn't count as a line.
 - A code that's listed more than once is an overlap. It's described and lifted only once.
+- An empty list of positions is sound, so `check` says "no problems in 0 boxes" and exits with 0.
+- A box stands on its corner posts. So a short box on a long one is unsupported, and so is a long
+  box that's staggered over two other long ones. A long box on two short ones is supported.
 - Only the box with the gap under it is called unsupported, and not the boxes on top of it.
 - A deck box doesn't need anything in the hold beneath it.
 - Where only one of the hold and the deck has a center row, their rows are half a box apart, so two

@@ -40,7 +40,8 @@ Give `-` to read them from standard input. **The ship profile** has lines like t
   several lines to follow the hull, and give each stack once. Its lowest tier stands on the ship.
 - Numbers have two digits, and one number can stand for a range. Tiers are even, and all of the
   hold's are below all of the deck's.
-- Row 00 is the center row. Where a bay's hold or deck has none, rows 01 and 02 touch.
+- Row 00 is the center row. Where a bay's hold or deck has none, rows 01 and 02 touch, so a gap
+  between them, as for a crane, can't be described.
 - A `cover` line is a hatch cover, which lies under those two deck rows and all between them. To
   reach a box beneath it, all that stands on it comes off. Without `cover` lines, only deck boxes
   that are straight above count as being in the way. The same goes for any part of the hold that no
