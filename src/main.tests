@@ -157,6 +157,71 @@ test "lift warns when the stow has problems" with scenarios {
   })
 }
 
+const fore_cover = "cover bays 01-03 from row 04 to row 03"
+
+fn no_cover_warning(code: Str) -> Text {
+  "slots: don't rely on this list: no cover is over {code}\n"
+}
+
+test "lift warns of a box whose cover was forgotten, unless the profile has no covers"
+    with scenarios {
+  with_tool(() => {
+    scenarios.write_file("covered", "{profile}\n{fore_cover}")
+    scenarios.write_file("list", "060002 060182 060382 060482")
+    expect run_command("lift covered list 060002")
+      == CommandResult { exit_code: 1, stdout: "060182\n", stderr: no_cover_warning("060002") }
+    expect run_command("lift ship list 060002") == CommandResult { stdout: "060182\n" }
+  })
+}
+
+test "an uncovered box brings no warning unless it's to be lifted" with scenarios {
+  with_tool(() => {
+    scenarios.write_file("covered", "{profile}\n{fore_cover}")
+    scenarios.write_file("list", "010304 020182 020582 020682 060002 060182")
+    expect run_command("lift covered list 010304") == CommandResult { stdout: "020182\n020582\n" }
+    expect run_command("lift covered list 060182") == CommandResult {}
+    expect run_command("check covered list") == CommandResult { stdout: "no problems in 6 boxes\n" }
+    expect run_command("describe covered list") == run_command("describe ship list")
+  })
+}
+
+test "lift names the wanted box if that's uncovered, or else the first on the list" with scenarios {
+  with_tool(() => {
+    scenarios.write_file("covered", "{profile}\ncover bays 01 from row 04 to row 03")
+    expect run_command("lift covered - 010002", input: "010002 030002 020004 010382 030382")
+      == CommandResult {
+        exit_code: 1,
+        stdout: "010382\n020004\n",
+        stderr: no_cover_warning("020004"),
+      }
+
+    scenarios.write_file("list", "010002 030002 020004 020006")
+    expect run_command("lift covered list 010002").stderr == no_cover_warning("020006")
+    expect run_command("lift covered list 030002").stderr == no_cover_warning("030002")
+  })
+}
+
+test "a box with half its width under a cover is covered, and one beside it isn't" with scenarios {
+  with_tool(() => {
+    scenarios.write_file("covered", "{profile}\ncover bays 01 from row 01 to row 05")
+    scenarios.write_file("list", "010002 010202")
+    expect run_command("lift covered list 010002") == CommandResult {}
+    expect run_command("lift covered list 010202")
+      == CommandResult { exit_code: 1, stderr: no_cover_warning("010202") }
+  })
+}
+
+test "lift warns of the stow's problems before an uncovered box" with scenarios {
+  with_tool(() => {
+    scenarios.write_file("covered", "{profile}\n{fore_cover}")
+    expect run_command("lift covered - 060004", input: "060004") == CommandResult {
+      exit_code: 1,
+      stderr: "slots: don't rely on this list: check finds 1 problem\n"
+        + no_cover_warning("060004"),
+    }
+  })
+}
+
 test "lift refuses a box that isn't on board" with scenarios {
   (code, message) = each(
     ("1018", "expected six digits, not \"1018\""),
