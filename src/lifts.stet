@@ -92,6 +92,22 @@ fn codes_in_order(lifted: [Block]) -> List<Code> {
   lifted.filter_map(block => block.code).sorted_by(code => (-code.tier, code.bay, code.row))
 }
 
+// A box in the hold is uncovered if, in one of its short bays, no cover reaches even its middle.
+spec fn is_uncovered(ship: Ship, code: Code) -> Bool {
+  is_in(ship, :hold, code) and any bay in [code.fore_bay(), code.aft_bay()] {
+    not any cover in ship.covers {
+      cover.fore_bay <= bay <= cover.aft_bay
+        and cover.port_edge <= ship.offset(code) <= cover.starboard_edge
+    }
+  }
+}
+
+// Whether the profile gives covers, and yet a box that has to come out of the hold is uncovered.
+pub spec fn misses_a_cover(ship: Ship, wanted: Code, list: [Code]) -> Bool {
+  not ship.covers.is_empty()
+    and (is_uncovered(ship, wanted) or any code in list { is_uncovered(ship, code) })
+}
+
 spec fn is_in(ship: Ship, level: Level, code: Code) -> Bool {
   ship.has_slot_in(level, code.fore_bay(), code.row, code.tier)
 }

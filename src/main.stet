@@ -108,18 +108,19 @@ fn check(stow: Stow) -> u8 {
 }
 
 fn lift(stow: Stow, wanted: Code) -> u8 {
+  spec to_lift = lifts.lifting_list(stow, wanted)
   claim if not stow.has(wanted) {
     fails Stop { exit_code: 2, .. }
   } else if print_lines failed _ {
     fails Stop { exit_code: 3, .. }
-  } else if is_sound(stow) {
+  } else if is_sound(stow) and not lifts.misses_a_cover(stow.ship, wanted, to_lift) {
     succeeds and result == 0
   } else {
     fails Stop { exit_code: 1, .. }
   }
 
   claim if succeeds or fails Stop { exit_code: 1, .. } {
-    io.printed() == listing(lifts.lifting_list(stow, wanted).map(code => "{code}"))
+    io.printed() == listing(to_lift.map(code => "{code}"))
   }
 
   if not stow.has(wanted) { fail refuse(wording.not_on_board(stow, wanted)) }

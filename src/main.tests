@@ -409,14 +409,22 @@ fn compare_check(sample: Sample) {
 }
 
 fn compare_lift(sample: Sample) {
+  design = sample.design
   boxes = sample.boxes()
   count = sample.problem_lines().size
   warning = "slots: don't rely on this list: check finds {count.with_noun("problem", "problems")}\n"
   for wanted in boxes {
-    expect run_command("lift ship list {sample.design.code(wanted)}") == CommandResult {
-      exit_code: if count == 0 { 0 } else { 1 },
-      stdout: as_output(sample.codes(sample.design.to_lift(boxes, wanted))),
-      stderr: if count == 0 { "" } else { warning },
+    lifted = design.to_lift(boxes, wanted)
+    var warnings: Text = if count == 0 { "" } else { warning }
+    uncovered = ([wanted] + lifted).filter(box => design.is_uncovered(box))
+    if not design.covers.is_empty() and uncovered.first() is some(box) {
+      warnings.add(no_cover_warning(design.code(box)))
+    }
+
+    expect run_command("lift ship list {design.code(wanted)}") == CommandResult {
+      exit_code: if warnings.is_empty() { 0 } else { 1 },
+      stdout: as_output(sample.codes(lifted)),
+      stderr: warnings,
     }
   }
 }

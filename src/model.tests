@@ -144,3 +144,8 @@ pub fn Design.to_lift(self, boxes: [Box], wanted: Box) -> List<Box> {
 
   lifted
 }
+
+pub fn Design.is_uncovered(self, box: Box) -> Bool {
+  not is_on_deck(box.layer)
+    and box.bays().any(bay => @covers_meeting(@footprint(Box { ..box, bay })).is_empty())
+}

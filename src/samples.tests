@@ -106,6 +106,7 @@ type HardCase =
   | across_a_step
   | center_row_in_some_bays
   | lifted_off_one_of_two_covers
+  | covered_at_one_end
   | listed_twice
 
 fn Sample.meets(self, case: HardCase, box: Box) -> Bool {
@@ -119,6 +120,8 @@ fn Sample.meets(self, case: HardCase, box: Box) -> Bool {
         and @design.strips(other.bays()[0], box.layer) != @design.strips(box.bays()[0], box.layer)
     })
     :lifted_off_one_of_two_covers => box.layer == deck_layer and @bridges_to_a_cover_that_stays(box)
+    :covered_at_one_end =>
+      @design.is_uncovered(box) and not @design.covers_meeting(@design.footprint(box)).is_empty()
     :listed_twice => @listed.count(other => other == box) > 1
   }
 }
