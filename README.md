@@ -23,9 +23,9 @@ Build it with `stet build`, which writes tmp/main. The examples call that `slots
     020182
     020004
 
-It exits with 0 if all is well, 1 if `check` or `lift` finds an overlap or an unsupported box, 2 for
-a bad command line or input, and 3 if its output couldn't be written. A closed pipe, as after
-`| head`, ends it quietly with 141.
+It exits with 0 if all is well, 1 if `check` or `lift` finds an overlap or an unsupported box or if
+`lift` warns of a missing cover, 2 for a bad command line or input, and 3 if its output couldn't be
+written. A closed pipe, as after `| head`, ends it quietly with 141.
 
 ## The two files
 In both, `#` begins a comment. **The positions** are codes, with spaces or line breaks between them.
@@ -47,6 +47,18 @@ Give `-` to read them from standard input. **The ship profile** has lines like t
   that are straight above count as being in the way. The same goes for any part of the hold that no
   cover is over, so give every cover.
 
+## A missing cover
+A box in the hold is *uncovered* if, in either of its short bays, no cover is over any of its width.
+If the wanted box or one on its list is uncovered, `lift` still prints the list, but exits with 1
+and warns:
+
+    slots: don't rely on this list: no cover is over 060002
+
+It names the wanted box if that's uncovered, or else the first uncovered one on the list. A hold
+that really is open gets the warning too. A profile with no covers doesn't get it, and nor does a
+box with half its width under a cover, so a cover that's forgotten there goes unnoticed. `describe`
+and `check` don't warn.
+
 ## What's proved, and what's tested
 Proved, for any profile and any list of positions, once they've been split into lines:
 - **The ship.** If a profile is accepted, the ship has just the slots and the covers that its lines
@@ -66,7 +78,8 @@ Proved, for any profile and any list of positions, once they've been split into 
   so the deck comes before the hold, and each box is free when its turn comes.
 - **What's printed.** Unless output is lost, `describe` prints a line for each different code,
   `check` a line for each problem, and `lift` just its list. `check`, and `lift` of a listed box,
-  then exit with 0 if the stow has no overlap and no unsupported box, and with 1 if it has. A file
+  then exit with 1 if the stow has an overlap or an unsupported box. So does `lift` if the ship has
+  covers and the wanted box or one on its list is uncovered. Otherwise they exit with 0. A file
   that's refused gives 2 and no output, `lift` of a box that isn't listed gives 2, and a write that
   fails gives 3, even of the help, except to a closed pipe.
 
@@ -76,6 +89,7 @@ The proofs stop there, and these are only tested:
 - Which profiles are accepted. That's proved of a line's numbers, but not of how it's spelled.
 - What each description, problem line and error says, including the codes, the line numbers and the
   "2nd tier" in it, and what `check` prints when it finds no problems.
+- What `lift`'s warnings say, their order, and which uncovered box is named.
 
 All three commands are also compared with a simple grid model, on generated ships and stows. Those
 have stacks that begin at different tiers, a center row in only some bays, boxes that stand on two

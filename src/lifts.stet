@@ -92,6 +92,28 @@ fn codes_in_order(lifted: [Block]) -> List<Code> {
   lifted.filter_map(block => block.code).sorted_by(code => (-code.tier, code.bay, code.row))
 }
 
+// Returns the box to warn of, if a forgotten `cover` line may have left boxes off `list`.
+pub fn first_uncovered(ship: Ship, wanted: Code, list: [Code]) -> Code? {
+  proved require ship.fits(wanted) and every code in list { ship.fits(code) }
+  claim (result is not none) == misses_a_cover(ship, wanted, list)
+  claim if result is some(code) {
+    is_uncovered(ship, code) and (code == wanted or list.has(code))
+  }
+
+  if ship.covers.is_empty() { return none }
+  if lacks_a_cover(ship, wanted) { return wanted }
+  list.first_where(code => lacks_a_cover(ship, code))
+}
+
+fn lacks_a_cover(ship: Ship, code: Code) -> Bool {
+  claim if ship.fits(code) { result == is_uncovered(ship, code) }
+
+  ship.level_of(code.tier) == :hold and [code.fore_bay(), code.aft_bay()].any(bay => {
+    end = Block { ..ship.block_of(code), fore_bay: bay, aft_bay: bay }
+    not ship.covers.any(cover => cover.is_above(end))
+  })
+}
+
 // A box in the hold is uncovered if, in one of its short bays, no cover reaches even its middle.
 spec fn is_uncovered(ship: Ship, code: Code) -> Bool {
   is_in(ship, :hold, code) and any bay in [code.fore_bay(), code.aft_bay()] {

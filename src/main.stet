@@ -124,13 +124,23 @@ fn lift(stow: Stow, wanted: Code) -> u8 {
   }
 
   if not stow.has(wanted) { fail refuse(wording.not_on_board(stow, wanted)) }
-  print_lines(lifts.lifting_list(stow, wanted).map(code => "{code}"))
+  list = lifts.lifting_list(stow, wanted)
+  print_lines(list.map(code => "{code}"))
 
   // A problem means that the list of positions is wrong somewhere, so a box may be missing above.
+  var doubts = List<Text>()
   problem_count = wording.problem_lines(stow).size
-  if problem_count == 0 { return exit_ok }
-  warning = "don't rely on this list: check finds {problem_count.with_noun("problem", "problems")}"
-  fail Stop { exit_code: exit_bad_stow, messages: [warning] }
+  if problem_count > 0 {
+    doubts.push("check finds {problem_count.with_noun("problem", "problems")}")
+  }
+
+  if lifts.first_uncovered(stow.ship, wanted, list) is some(code) {
+    doubts.push("no cover is over {code}")
+  }
+
+  if doubts.is_empty() { return exit_ok }
+  warnings = doubts.map(doubt => "don't rely on this list: {doubt}")
+  fail Stop { exit_code: exit_bad_stow, messages: warnings }
 }
 
 fn run() -> u8 {

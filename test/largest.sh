@@ -31,7 +31,7 @@ fill 2 > full
 expect_lines 0 245000 describe ship full
 expect_lines 0 1 check ship full
 expect_lines 0 $((23 + 25 * 100 * 25)) lift ship full 010002
-expect_lines 0 48 lift ship full 999902
+expect_lines 1 48 lift ship full 999902  # No cover is over it.
 
 # With every long box as well, each row and tier has 98 long-short and 48 long-long overlaps.
 fill 1 > crowded
