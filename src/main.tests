@@ -147,6 +147,22 @@ test "a box on two covers comes off for either, and the other cover stays loaded
   })
 }
 
+test "two covers may meet under one row, but not lie on each other" with scenarios {
+  stacks = "hold bays 01-03 rows 00-04 tiers 02-04\ndeck bays 01-03 rows 00-06 tiers 82-84"
+  starboard = "cover bays 01-03 from row 00 to row 03"
+  with_tool(() => {
+    scenarios.write_file("list", "020402 020482 020082 020382")
+    scenarios.write_file("seam", "{stacks}\ncover bays 01-03 from row 04 to row 00\n{starboard}")
+    expect run_command("lift seam list 020402") == CommandResult { stdout: "020082\n020482\n" }
+
+    scenarios.write_file("typo", "{stacks}\ncover bays 01-03 from row 04 to row 01\n{starboard}")
+    expect run_command("lift typo list 020402") == CommandResult {
+      exit_code: 2,
+      stderr: "slots: typo: line 4: it overlaps an earlier cover by more than one row in bay 01\n",
+    }
+  })
+}
+
 test "lift warns when the stow has problems" with scenarios {
   with_tool(() => {
     expect run_command("lift ship - 010182", input: "010182 010186 010186") == CommandResult {

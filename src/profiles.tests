@@ -75,4 +75,18 @@ test "a cover has to lie under rows that the deck has" {
     """
 }
 
+test "a cover is refused for overlapping an earlier one, unless that was refused too" {
+  profile = """
+    deck bays 01-07 rows 01-06 tiers 82
+    cover bays 01-03 from row 06 to row 01
+    cover bays 03-05 from row 05 to row 02
+    cover bays 05-07 from row 06 to row 05
+    cover bays 05-07 from row 06 to row 05
+    """
+  expect refusal(profile) == """
+    line 3: it overlaps an earlier cover by more than one row in bay 03
+    line 5: it overlaps an earlier cover by more than one row in bay 05
+    """
+}
+
 expect refusal("# nothing\n") == "the profile has no hold or deck line"
