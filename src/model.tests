@@ -85,8 +85,18 @@ pub fn Design.has_room_for(self, box: Box) -> Bool {
 }
 
 pub fn Design.can_have(self, cover: Cover) -> Bool {
-  @are_in_line(cover.bays, deck_layer) and cover.bays.all(bay => {
-    [cover.from_row, cover.to_row].all(row => not @stack(bay, row, deck_layer).is_empty())
+  @are_in_line(cover.bays, deck_layer)
+    and cover.bays.all(bay => {
+      [cover.from_row, cover.to_row].all(row => not @stack(bay, row, deck_layer).is_empty())
+    })
+    and not @covers.any(other => @share_two_rows(cover, other))
+}
+
+fn Design.share_two_rows(self, a: Cover, b: Cover) -> Bool {
+  common = @area(a).intersection(@area(b))
+  a.bays.any(bay => {
+    squares = common.keys().filter(square => square.0 == bay)
+    Set.of(squares.map(((_, strip)) => @strips(bay, deck_layer)[strip])).size >= 2
   })
 }
 

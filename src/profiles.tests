@@ -1,4 +1,6 @@
+import random
 import ./codes { Code }
+import ./samples
 
 fn read(text: Str) -> Ship { parse(text.lines().map(line => "{line}")) }
 
@@ -87,6 +89,25 @@ test "a cover is refused for overlapping an earlier one, unless that was refused
     line 3: it overlaps an earlier cover by more than one row in bay 03
     line 5: it overlaps an earlier cover by more than one row in bay 05
     """
+}
+
+test "just the covers that the model's ship can't have are refused" (seed: u64) {
+  var rng = random.new(seed)
+  var design = samples.draw_design(edit rng)
+  var written = copy design, expected = List<Text>()
+  for _ in 0..30 {
+    cover = samples.draw_cover(edit rng)
+    written.covers.push(cover)
+    if design.can_have(cover) {
+      design.covers.push(cover)
+    } else {
+      expected.push("line {written.profile_lines().size}")
+    }
+  }
+
+  if expected.is_empty() { expected.push("accepted") }
+  messages = refusal(written.profile_lines().join("\n"))
+  expect messages.lines().map(line => "{line.cut(':').0}") == expected
 }
 
 expect refusal("# nothing\n") == "the profile has no hold or deck line"

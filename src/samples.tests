@@ -4,7 +4,7 @@ import random { Rng }
 import ./model { Box, Cover, Design, Stacks, deck_layer, layer_count }
 
 // Every run tries the seeds below this one, as well as generated ones.
-pub const fixed_seeds = 40
+pub const fixed_seeds = 60
 
 pub data Sample { design: Design, profile: Text, listed: List<Box> }
 
@@ -27,7 +27,7 @@ fn draw_run(edit rng: Rng, numbers: [Int]) -> List<Int> {
   copy numbers[min(a, b)..max(a, b) + 1]
 }
 
-fn draw_design(edit rng: Rng) -> Design {
+pub fn draw_design(edit rng: Rng) -> Design {
   // The deck's tiers may follow straight on from the hold's.
   var design = Design {
     tiers: if rng.below(2) == 0 { [2, 4, 6, 8, 10, 12] } else { [2, 4, 6, 82, 84, 86] },
@@ -55,16 +55,15 @@ fn draw_design(edit rng: Rng) -> Design {
 
   cover_limit = rng.below(6)
   for _ in 0..20 {
-    cover = Cover {
-      bays: draw_run(edit rng, short_bays),
-      from_row: rng.below(5),
-      to_row: rng.below(5),
-    }
-
+    cover = draw_cover(edit rng)
     if design.covers.size < cover_limit and design.can_have(cover) { design.covers.push(cover) }
   }
 
   design
+}
+
+pub fn draw_cover(edit rng: Rng) -> Cover {
+  Cover { bays: draw_run(edit rng, short_bays), from_row: rng.below(5), to_row: rng.below(5) }
 }
 
 // Every place that a drawn ship could have, and those just beyond its bow, stern and side.

@@ -48,6 +48,32 @@ pub type Ship {
 
   claim every cover in @covers { cover.fore_bay % 2 == 1 and cover.fore_bay <= cover.aft_bay }
 
+  // Two covers share at most one row in a bay.
+  claim every at, cover in @covers {
+    every earlier in @covers[..at] {
+      every bay: Int, a: TwoDigits, b: TwoDigits {
+        if is_under_both(@stacks, cover, bay, a, b) and is_under_both(@stacks, earlier, bay, a, b) {
+          a == b
+        }
+      }
+    }
+  }
+
+// Whether a bay has these two deck rows, and the cover lies under them.
+spec fn is_under_both(
+  stacks: Map<Stack, Span>,
+  cover: Block,
+  bay: Int,
+  a: TwoDigits,
+  b: TwoDigits,
+) -> Bool {
+  has_center_row = stacks.has(Stack { level: :deck, bay, row: 0 })
+  cover.fore_bay <= bay <= cover.aft_bay and every row in [a, b] {
+    stacks.has(Stack { level: :deck, bay, row })
+      and cover.port_edge < rows.offset(row, has_center_row) < cover.starboard_edge
+  }
+}
+
 spec fn are_tiers(tiers: Span) -> Bool {
   tiers.first >= 2 and tiers.first % 2 == 0 and tiers.last % 2 == 0
 }
