@@ -3,8 +3,6 @@
 ## Open questions
 - **Does every even bay exist?** Taken as yes, wherever the ship has both of its short slots and
   they line up. A profile can't say that a bulkhead between bays 03 and 05 rules out bay 04.
-- **May covers overlap?** Taken as yes, since two may share the center row. Each counts by itself,
-  so if one lies on another, what stands only on the upper one isn't lifted for the lower one.
 
 ## Rules that must always hold
 1. A code is read as the place that it names: bay, row and tier, with odd rows to starboard. A code
@@ -22,6 +20,7 @@
 8. `check` and `lift` never exit with 0 if the stow has an overlap or an unsupported box.
 9. On a ship with covers, `lift` never exits with 0 if the wanted box or a box on its list is
    uncovered.
+10. No accepted profile has two covers that share more than one row in a bay.
 
 ## Other rules that a user would notice
 - If either file has a mistake, nothing is printed but the first mistake on each bad line. A
@@ -44,6 +43,8 @@
   repeated codes, then other overlaps, then unsupported boxes.
 - A lifting list leaves out the wanted box and the hatch covers, so it's empty for a box that's
   free. Within a tier it goes by code. A box that's above a gap is still in the way.
+- A cover that's one row wide never overlaps another, even if that row is in the other's middle.
+  Covers that share a row are lifted separately.
 - If the stow has a problem anywhere, `lift` still prints its list, but warns and exits with 1.
   That warning comes before the one about an uncovered box.
 - `lift` needs the box's own code. Given 010182 where 020182 stands, it refuses and names that box.

@@ -46,6 +46,8 @@ Give `-` to read them from standard input. **The ship profile** has lines like t
   reach a box beneath it, all that stands on it comes off. Without `cover` lines, only deck boxes
   that are straight above count as being in the way. The same goes for any part of the hold that no
   cover is over, so give every cover.
+- Two covers that have a short bay in common may share one deck row, since a box can stand on their
+  seam. If they share more, the later line is a mistake.
 
 ## A missing cover
 A box in the hold is *uncovered* if, in either of its short bays, no cover is over any of its width.
@@ -63,7 +65,8 @@ and `check` don't warn.
 Proved, for any profile and any list of positions, once they've been split into lines:
 - **The ship.** If a profile is accepted, the ship has just the slots and the covers that its lines
   give, and each cover has its line's bays and ends at the outer sides of its two rows. Every slot
-  in the hold is below every slot on deck, and the covers are between them.
+  in the hold is below every slot on deck, and the covers are between them. No two covers share
+  more than one row in a bay.
 - **The codes.** Any six digits, and nothing else, are read as a code with those digits. A list is
   accepted exactly when every word outside its comments is a code, and the ship has slots in line
   for both ends of each. Each is then counted as often as it's written, so none is skipped.

@@ -20,6 +20,12 @@ pub fn Block.is_above(self, lower: Block) -> Bool {
     and lower.port_edge < @starboard_edge
 }
 
+// How much of their width two blocks share. It's 0 if they have no bay in common.
+pub fn Block.width_shared_with(self, other: Block) -> Int {
+  if @aft_bay < other.fore_bay or other.aft_bay < @fore_bay { return 0 }
+  max(min(@starboard_edge, other.starboard_edge) - max(@port_edge, other.port_edge), 0)
+}
+
 // Whether this block is wholly over `lower`, so that whatever is above it is above `lower` too.
 fn Block.is_within(self, lower: Block) -> Bool {
   @height >= lower.height

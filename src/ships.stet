@@ -106,6 +106,7 @@ pub type BadLayout =
   | repeated(bay: Int, row: Int)
   | no_deck_row(bay: Int, row: Int)
   | cover_out_of_line
+  | covers_overlap(bay: Int)
 
 pub BadLayout is Shown {
   fn text(self) -> Text {
@@ -116,6 +117,8 @@ pub BadLayout is Shown {
       :repeated(bay, row) => "bay {bay.zero_pad(2)} row {row.zero_pad(2)} is already given"
       :no_deck_row(bay, row) => "bay {bay.zero_pad(2)} has no row {row.zero_pad(2)} on deck"
       :cover_out_of_line => "only some of the cover's bays have a center row on deck"
+      :covers_overlap(bay) =>
+        "it overlaps an earlier cover by more than one row in bay {bay.zero_pad(2)}"
     }
   }
 }
@@ -266,16 +269,30 @@ pub spec fn Ship.is_cover_for(
     }
 }
 
+// Of the rows over both a new cover and an earlier one, the first from port has to be the last too.
+spec fn Ship.has_room_for_cover(self, bays: Span, from_row: TwoDigits, to_row: TwoDigits) -> Bool {
+  from = @deck_offset(bays.first, from_row)
+  to = @deck_offset(bays.first, to_row)
+  every cover in @covers {
+    if cover.fore_bay <= bays.last and bays.first <= cover.aft_bay {
+      max(min(from, to), cover.port_edge + 1) >= min(max(from, to), cover.starboard_edge - 1)
+    }
+  }
+}
+
 // Adds a hatch cover that lies under two deck rows and all that are physically between them.
 pub fn Ship.add_cover(edit self, bays: Span, from_row: TwoDigits, to_row: TwoDigits) {
   claim succeeds
-    == (bays.first % 2 == 1 and bays.last % 2 == 1 and every bay in bays.first..=bays.last {
-      if bay % 2 == 1 {
-        @has_stack(:deck, bay, from_row)
-          and @has_stack(:deck, bay, to_row)
-          and @has_stack(:deck, bay, 0) == @has_stack(:deck, bays.first, 0)
+    == (bays.first % 2 == 1
+      and bays.last % 2 == 1
+      and every bay in bays.first..=bays.last {
+        if bay % 2 == 1 {
+          @has_stack(:deck, bay, from_row)
+            and @has_stack(:deck, bay, to_row)
+            and @has_stack(:deck, bay, 0) == @has_stack(:deck, bays.first, 0)
+        }
       }
-    })
+      and (old self).has_room_for_cover(bays, from_row, to_row))
 
   claim if succeeds {
     @covers.last() is some(cover)
@@ -308,14 +325,21 @@ pub fn Ship.add_cover(edit self, bays: Span, from_row: TwoDigits, to_row: TwoDig
   deck = @tiers.get(:deck) else panic("a ship with a deck stack has deck tiers")
   from = rows.offset(from_row, has_center_row)
   to = rows.offset(to_row, has_center_row)
-  @covers.push(Block {
+  cover = Block {
     code: none,
     height: deck.first - 1,
     fore_bay: bays.first,
     aft_bay: bays.last,
     port_edge: min(from, to) - rows.box_width / 2,
     starboard_edge: max(from, to) + rows.box_width / 2,
-  })
+  }
+
+  // Two covers may share one row, since a box can stand on their seam.
+  if @covers.first_where(other => cover.width_shared_with(other) > rows.box_width) is some(other) {
+    fail BadLayout.covers_overlap(max(cover.fore_bay, other.fore_bay))
+  }
+
+  @covers.push(cover)
 }
 
 pub fn Ship.level_of(self, tier: Int) -> Level {
