@@ -1,8 +1,7 @@
 # Notes
 
 ## Open questions
-- **Does every even bay exist?** Taken as yes, wherever the ship has both of its short slots and
-  they line up. A profile can't say that a bulkhead between bays 03 and 05 rules out bay 04.
+None.
 
 ## Rules that must always hold
 1. A code is read as the place that it names: bay, row and tier, with odd rows to starboard. A code
@@ -15,17 +14,18 @@
 5. Once the boxes on a lifting list are off, nothing is left above the wanted box, and no box came
    off that wasn't in the way.
 6. A lifting list never names a box twice, or before one that rests on it.
-7. The ship has the slots and covers that its profile gives, and no others. All of its hold is below
-   all of its deck.
+7. The ship has the slots, covers and bulkheads that its profile gives, and no others. All of its
+   hold is below all of its deck.
 8. `check` and `lift` never exit with 0 if the stow has an overlap or an unsupported box.
 9. On a ship with covers, `lift` never exits with 0 if the wanted box or a box on its list is
    uncovered.
 10. No accepted profile has two covers that share more than one row in a bay.
+11. No accepted box crosses a bulkhead, and a bulkhead rules out no other box.
 
 ## Other rules that a user would notice
 - If either file has a mistake, nothing is printed but the first mistake on each bad line. A
-  profile's covers are looked at once its other lines are right, and no line is refused for
-  clashing with one that was itself refused.
+  profile's covers and bulkheads are looked at once its other lines are right, and no line is
+  refused for clashing with one that was itself refused.
 - In both files, a line and its comment end with CR LF or any one of Unicode's line breaks: LF, VT,
   FF, CR, NEL, LS or PS. A page break (FF) that's next to an LF or a CR LF doesn't count as a line.
 - A code that's listed more than once is an overlap. It's described and lifted only once.
