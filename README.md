@@ -35,6 +35,7 @@ Give `-` to read them from standard input. **The ship profile** has lines like t
     hold bays 01-07 rows 03-04 tiers 04-06
     deck bays 01-07 rows 01-06 tiers 82-86
     cover bays 01-03 from row 04 to row 03
+    bulkhead bay 04
 
 - A `hold` or `deck` line gives a stack of those tiers to each of those rows, in each odd bay. Use
   several lines to follow the hull, and give each stack once. Its lowest tier stands on the ship.
@@ -48,6 +49,9 @@ Give `-` to read them from standard input. **The ship profile** has lines like t
   cover is over, so give every cover.
 - Two covers that have a short bay in common may share one deck row, since a box can stand on their
   seam. If they share more, the later line is a mistake.
+- A `bulkhead` line says that an even bay doesn't exist, in the hold or on deck, so a code in it is
+  refused. It takes one number, and the ship has to have slots in both bays beside it. Those bays
+  and the covers are unaffected, and giving it twice is harmless.
 
 ## A missing cover
 A box in the hold is *uncovered* if, in either of its short bays, no cover is over any of its width.
@@ -63,13 +67,14 @@ and `check` don't warn.
 
 ## What's proved, and what's tested
 Proved, for any profile and any list of positions, once they've been split into lines:
-- **The ship.** If a profile is accepted, the ship has just the slots and the covers that its lines
-  give, and each cover has its line's bays and ends at the outer sides of its two rows. Every slot
-  in the hold is below every slot on deck, and the covers are between them. No two covers share
+- **The ship.** If a profile is accepted, the ship has just the slots, covers and bulkheads that its
+  lines give, and each cover has its line's bays and ends at the outer sides of its two rows. Every
+  slot in the hold is below every slot on deck, and the covers are between them. No two covers share
   more than one row in a bay.
 - **The codes.** Any six digits, and nothing else, are read as a code with those digits. A list is
   accepted exactly when every word outside its comments is a code, and the ship has slots in line
-  for both ends of each. Each is then counted as often as it's written, so none is skipped.
+  for both ends of each, with no bulkhead between them. Each is then counted as often as it's
+  written, so none is skipped.
 - **Overlaps.** Those found are exactly the boxes that share a short bay in the same row and tier,
   and the codes listed twice or more. Each is found once.
 - **Support.** A box is found unsupported, once, exactly when one of its ends is neither at the

@@ -336,6 +336,32 @@ test "a long box is refused where only one of its bays has a center row" with sc
   })
 }
 
+test "a bulkhead rules out its own bay and nothing else, wherever it's written" with scenarios {
+  covered = "{profile}\n{fore_cover}\ncover bays 05-07 from row 04 to row 03"
+  divided = each("{covered}\nbulkhead bay 04", "bulkhead bay 04\n{covered}")
+  code = each("040002", "040182", "049998")
+  reason = "{code}: there's a bulkhead between its two bays\n"
+  with_tool(() => {
+    scenarios.write_file("divided", divided)
+    expect run_command("check divided -", input: "020102 {code}")
+      == CommandResult { exit_code: 2, stderr: "slots: standard input: line 1: {reason}" }
+
+    scenarios.write_file("list", "020002 060002 030182 050182")
+    expect run_command("check divided list") == CommandResult { stdout: "no problems in 4 boxes\n" }
+    expect run_command("lift divided list {code}")
+      == CommandResult { exit_code: 2, stderr: "slots: {reason}" }
+  })
+}
+
+test "a cover may reach across a bulkhead" with scenarios {
+  with_tool(() => {
+    cover = "cover bays 01-07 from row 04 to row 03"
+    scenarios.write_file("divided", "{profile}\nbulkhead bay 04\n{cover}")
+    expect run_command("lift divided - 030002", input: "030002 050382")
+      == CommandResult { stdout: "050382\n" }
+  })
+}
+
 test "a file that's missing or wrong is named" with scenarios {
   with_tool(() => {
     expect run_command(each("describe x -", "describe ship x"))

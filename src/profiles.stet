@@ -6,6 +6,7 @@ import ./ships { BadLayout, Level, Ship, Span }
 
 const stacks_usage = "expected a line like: hold bays 01-07 rows 00-04 tiers 02-08"
 const cover_usage = "expected a line like: cover bays 01-03 from row 04 to row 03"
+const bulkhead_usage = "expected a line like: bulkhead bay 04"
 
 pub fn parse(lines: [Text]) -> Ship {
   // The ship has the slots that the profile gives, and no others.
@@ -31,19 +32,33 @@ pub fn parse(lines: [Text]) -> Ship {
     }
   }
 
+  // And for its bulkheads.
+  claim if succeeds {
+    every bay: Int {
+      result.bulkheads.has(bay) == any line in lines { gives_bulkhead(words_on(line), bay) }
+    }
+  }
+
   all = entries.split(lines)
-  var ship = read_stacks(all.filter(entry => not is_cover(entry)))
+  var ship = read_stacks(all.filter(entry => not is_fitting(entry)))
+  prove every level: Level, bay: Int, row: Int, tier: Int {
+    ship.has_slot_in(level, bay, row, tier)
+      == any line in lines { gives_slot(words_on(line), level, bay, row, tier) }
+  }
+
   if ship.is_empty() {
     fail BadFile { messages: ["the profile has no hold or deck line"] }
   }
 
-  // Covers are measured by the deck's rows, so they're read last, wherever they're written.
-  read_covers(edit ship, all.filter(is_cover))
+  // Covers and bulkheads are placed by the stacks, so they're read last, wherever they're written.
+  read_fittings(edit ship, all.filter(is_fitting))
   ship
 }
 
 fn read_stacks(given: [Entry]) -> Ship {
-  claim if succeeds { result.covers.is_empty() and has_slots_of(result, given) }
+  claim if succeeds {
+    result.covers.is_empty() and result.bulkheads.is_empty() and has_slots_of(result, given)
+  }
 
   var ship = Ship.new(), mistakes = List<Text>()
   for at, entry in given {
@@ -56,22 +71,32 @@ fn read_stacks(given: [Entry]) -> Ship {
   ship
 }
 
-fn read_covers(edit ship: Ship, given: [Entry]) {
-  require ship.covers.is_empty()
+fn read_fittings(edit ship: Ship, given: [Entry]) {
+  require ship.covers.is_empty(), ship.bulkheads.is_empty()
   claim ship.has_same_slots_as(old ship)
-  claim if succeeds { has_covers_of(ship, given) }
+  claim if succeeds { has_covers_of(ship, given) and has_bulkheads_of(ship, given) }
 
   var mistakes = List<Text>()
   for at, entry in given {
     invariant if mistakes.is_empty() { has_covers_of(ship, given[..at]) }
+    invariant if mistakes.is_empty() { has_bulkheads_of(ship, given[..at]) }
 
-    add_cover(edit ship, entry.words) catch bad { mistakes.push(entry.blame(bad)) }
+    add_fitting(edit ship, entry) catch bad { mistakes.push(entry.blame(bad)) }
   }
 
   entries.refuse_if_any(mistakes)
 }
 
 fn is_cover(entry: Entry) -> Bool { entry.words is ["cover", ..] }
+fn is_fitting(entry: Entry) -> Bool { is_cover(entry) or entry.words is ["bulkhead", ..] }
+
+fn add_fitting(edit ship: Ship, entry: Entry) {
+  if is_cover(entry) {
+    add_cover(edit ship, entry.words)
+  } else {
+    add_bulkhead(edit ship, entry.words)
+  }
+}
 
 fn add_stacks(edit ship: Ship, words: [Str]) {
   claim if succeeds {
@@ -104,6 +129,18 @@ fn add_cover(edit ship: Ship, words: [Str]) {
   ship.add_cover(parse_span(bays), parse_number(from), parse_number(to)) catch BadLayout(e) {
     fail BadEntry { message: "{e}" }
   }
+}
+
+fn add_bulkhead(edit ship: Ship, words: [Str]) {
+  claim ship.has_same_slots_as(old ship) and ship.covers == old ship.covers
+  claim if succeeds {
+    every bay: Int {
+      ship.bulkheads.has(bay) == ((old ship).bulkheads.has(bay) or gives_bulkhead(words, bay))
+    }
+  }
+
+  ["bulkhead", "bay", number] = words else fail BadEntry { message: bulkhead_usage }
+  ship.add_bulkhead(parse_number(number)) catch BadLayout(e) { fail BadEntry { message: "{e}" } }
 }
 
 // Reads "03-07", or "03" by itself.
@@ -155,6 +192,11 @@ spec fn gives_cover(words: [List<u8>], ship: Ship, cover: Block) -> Bool {
     and ship.is_cover_for(cover, bays, from.first, to.first)
 }
 
+spec fn gives_bulkhead(words: [List<u8>], bay: Int) -> Bool {
+  [name, _, bay_word] = words else return false
+  name == "bulkhead" and span_in(bay_word) is some(bays) and bays.has(bay)
+}
+
 spec fn has_slots_of(ship: Ship, given: [Entry]) -> Bool {
   every level: Level, bay: Int, row: Int, tier: Int {
     ship.has_slot_in(level, bay, row, tier)
@@ -163,6 +205,13 @@ spec fn has_slots_of(ship: Ship, given: [Entry]) -> Bool {
 }
 
 spec fn has_covers_of(ship: Ship, given: [Entry]) -> Bool {
-  ship.covers.size == given.size
-    and every at, entry in given { gives_cover(entry.words, ship, ship.covers[at]) }
+  covers = given.filter(is_cover)
+  ship.covers.size == covers.size
+    and every at, entry in covers { gives_cover(entry.words, ship, ship.covers[at]) }
+}
+
+spec fn has_bulkheads_of(ship: Ship, given: [Entry]) -> Bool {
+  every bay: Int {
+    ship.bulkheads.has(bay) == any entry in given { gives_bulkhead(entry.words, bay) }
+  }
 }

@@ -110,4 +110,40 @@ test "just the covers that the model's ship can't have are refused" (seed: u64) 
   expect messages.lines().map(line => "{line.cut(':').0}") == expected
 }
 
+test "a bulkhead takes one even number, with slots at any level in both bays beside it" {
+  profile = """
+    bulkhead bay 04
+    hold bays 01-03 rows 01 tiers 02
+    deck bays 05 rows 02 tiers 82
+    deck bays 97-99 rows 02 tiers 82
+    bulkhead bay 04
+    bulkhead bay 98
+    bulkhead bay 03
+    bulkhead bay 00
+    bulkhead bay 06
+    bulkhead bay 96
+    cover bays 05 from row 02 to row 01
+    bulkhead bay 4
+    bulkhead bay 02-04
+    bulkhead bay 02 04
+    bulkhead
+    """
+  expect refusal(profile) == """
+    line 7: a bulkhead takes the even number between two short bays
+    line 8: a bulkhead needs slots in both bays beside it
+    line 9: a bulkhead needs slots in both bays beside it
+    line 10: a bulkhead needs slots in both bays beside it
+    line 11: bay 05 has no row 01 on deck
+    line 12: expected two digits, not "4"
+    line 13: expected two digits, not "02-04"
+    line 14: expected a line like: bulkhead bay 04
+    line 15: expected a line like: bulkhead bay 04
+    """
+}
+
+test "a bulkhead isn't blamed for a bay that's missing because its line was refused" {
+  expect refusal("bulkhead bay 02\nhold bays 01 rows 01 tiers 02\nhold bays 03 rows 01 tiers 03")
+    == "line 3: tiers have even numbers, from 02 up"
+}
+
 expect refusal("# nothing\n") == "the profile has no hold or deck line"

@@ -18,9 +18,10 @@ pub spec fn Span.has_short_bay(self, bay: Int) -> Bool { @has(bay) and bay % 2 =
 data Stack { level: Level, bay: Int, row: Int }
 
 pub type Ship {
-  stacks: Map<Stack, Span> = Map(),       // The tiers of each stack.
-  tiers: Map<Level, Span> = Map(),        // The lowest and highest tier of each level.
-  pub readonly covers: List<Block> = [],  // The hatch covers.
+  stacks: Map<Stack, Span> = Map(),          // The tiers of each stack.
+  tiers: Map<Level, Span> = Map(),           // The lowest and highest tier of each level.
+  pub readonly covers: List<Block> = [],     // The hatch covers.
+  pub readonly bulkheads: Set<Int> = Set(),  // The even bays that they rule out.
 }
   // Every hold tier is below every deck tier, so a tier's number gives its height and its level.
   claim if @tiers.get(:hold) is some(hold) and @tiers.get(:deck) is some(deck) {
@@ -58,6 +59,8 @@ pub type Ship {
       }
     }
   }
+
+  claim every bay in @bulkheads { bay % 2 == 0 }
 
 // Whether a bay has these two deck rows, and the cover lies under them.
 spec fn is_under_both(
@@ -107,6 +110,8 @@ pub type BadLayout =
   | no_deck_row(bay: Int, row: Int)
   | cover_out_of_line
   | covers_overlap(bay: Int)
+  | odd_bulkhead
+  | bulkhead_not_between_bays
 
 pub BadLayout is Shown {
   fn text(self) -> Text {
@@ -119,12 +124,14 @@ pub BadLayout is Shown {
       :cover_out_of_line => "only some of the cover's bays have a center row on deck"
       :covers_overlap(bay) =>
         "it overlaps an earlier cover by more than one row in bay {bay.zero_pad(2)}"
+      :odd_bulkhead => "a bulkhead takes the even number between two short bays"
+      :bulkhead_not_between_bays => "a bulkhead needs slots in both bays beside it"
     }
   }
 }
 
 // Why a code names no place on a ship.
-pub type Misfit = no_bay(Int) | no_slot(Int) | rows_out_of_line
+pub type Misfit = no_bay(Int) | no_slot(Int) | rows_out_of_line | crosses_bulkhead
 
 pub Misfit is Shown {
   fn text(self) -> Text {
@@ -132,6 +139,7 @@ pub Misfit is Shown {
       :no_bay(bay) => "the ship has no bay {bay.zero_pad(2)}"
       :no_slot(bay) => "bay {bay.zero_pad(2)} has no slot in that row and tier"
       :rows_out_of_line => "only one of its two bays has a center row, so their rows don't line up"
+      :crosses_bulkhead => "there's a bulkhead between its two bays"
     }
   }
 }
@@ -342,6 +350,32 @@ pub fn Ship.add_cover(edit self, bays: Span, from_row: TwoDigits, to_row: TwoDig
   @covers.push(cover)
 }
 
+fn Ship.has_short_bay(self, bay: Int) -> Bool { @stacks.any((stack, _) => stack.bay == bay) }
+
+// Adds a bulkhead between the two short bays that are beside `bay`.
+pub fn Ship.add_bulkhead(edit self, bay: TwoDigits) {
+  claim succeeds == (bay % 2 == 0 and @has_short_bay(bay - 1) and @has_short_bay(bay + 1))
+  claim every other: Int {
+    @bulkheads.has(other) == ((old @bulkheads).has(other) or (succeeds and other == bay))
+  }
+
+  // It rules out the boxes that would have an end on each side of it, and no others.
+  claim if succeeds {
+    every code: Code {
+      @fits(code) == ((old self).fits(code) and not (code.fore_bay() < bay < code.aft_bay()))
+    }
+  }
+
+  claim @has_same_slots_as(old self) and @covers == old @covers
+
+  if bay % 2 == 1 { fail BadLayout.odd_bulkhead }
+  if not (@has_short_bay(bay - 1) and @has_short_bay(bay + 1)) {
+    fail BadLayout.bulkhead_not_between_bays
+  }
+
+  @bulkheads.add(bay)
+}
+
 pub fn Ship.level_of(self, tier: Int) -> Level {
   claim every level: Level, bay: Int, row: Int {
     if @has_slot_in(level, bay, row, tier) { result == level }
@@ -426,10 +460,11 @@ pub fn Ship.misfit(self, code: Code) -> Misfit? {
   claim (result is none) == @fits(code)
 
   if code.bay == 0 { return :no_bay(0) }
+  if @bulkheads.has(code.bay) { return :crosses_bulkhead }
 
   for bay in [code.fore_bay(), code.aft_bay()] {
     if @has_slot(bay, code.row, code.tier) { continue }
-    return if @stacks.any((stack, _) => stack.bay == bay) { :no_slot(bay) } else { :no_bay(bay) }
+    return if @has_short_bay(bay) { :no_slot(bay) } else { :no_bay(bay) }
   }
 
   level = @level_of(code.tier)
@@ -440,13 +475,14 @@ pub fn Ship.misfit(self, code: Code) -> Misfit? {
   none
 }
 
-// A box fits if the ship has a slot for each of its ends, and the two are in line.
+// A box fits if the ship has a slot for each of its ends, in line and with no bulkhead between.
 pub spec fn Ship.fits(self, code: Code) -> Bool {
   level = @level_of(code.tier)
   code.bay > 0
     and @has_slot(code.fore_bay(), code.row, code.tier)
     and @has_slot(code.aft_bay(), code.row, code.tier)
     and @has_center_row(code.fore_bay(), level) == @has_center_row(code.aft_bay(), level)
+    and not any bay in @bulkheads { code.fore_bay() < bay < code.aft_bay() }
 }
 
 // Counts from 1 at the ship's lowest tier in the same level.
