@@ -100,9 +100,10 @@ The proofs stop there, and these are only tested:
 - What `lift`'s warnings say, their order, and which uncovered box is named.
 
 All three commands are also compared with a simple grid model, on generated ships and stows. Those
-have stacks that begin at different tiers, a center row in only some bays, boxes that stand on two
-covers and repeated codes, and a test checks that each of those comes up. The commands are also run
-on the largest ship that six digits can number.
+have stacks that begin at different tiers, a center row in only some bays, bulkheads, boxes that
+stand on two covers, boxes that are covered at only one end and repeated codes, and a test checks
+that each of those comes up. The model also says which `cover` lines should be refused. The commands
+are run on the largest ship that six digits can number, too.
 
 Checked at run time, with a panic if a bug broke them: that a ship gets no stacks after its first
 cover, and that only a box on board is asked for its neighbors or its support.

@@ -13,6 +13,7 @@ pub data Cover { bays: List<Int>, from_row: Int, to_row: Int }
 pub data Design {
   tiers: List<Int>,  // The number of each layer.
   stacks: List<Stacks> = [],
+  bulkheads: List<Int> = [],
   covers: List<Cover> = [],
 }
 
@@ -42,6 +43,7 @@ pub fn Design.profile_lines(self) -> List<Text> {
     lines.push("{level} bays {range_word(given.bays)} rows {range_word(given.rows)} tiers {tiers}")
   }
 
+  for bay in @bulkheads { lines.push("bulkhead bay {bay.zero_pad(2)}") }
   for cover in @covers {
     rows = "from row {cover.from_row.zero_pad(2)} to row {cover.to_row.zero_pad(2)}"
     lines.push("cover bays {range_word(cover.bays)} {rows}")
@@ -82,6 +84,7 @@ fn Design.are_in_line(self, bays: [Int], layer: Int) -> Bool {
 pub fn Design.has_room_for(self, box: Box) -> Bool {
   box.bays().all(bay => @stack(bay, box.row, box.layer).has(box.layer))
     and @are_in_line(box.bays(), box.layer)
+    and not @bulkheads.has(box.bay)
 }
 
 pub fn Design.can_have(self, cover: Cover) -> Bool {

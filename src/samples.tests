@@ -4,7 +4,7 @@ import random { Rng }
 import ./model { Box, Cover, Design, Stacks, deck_layer, layer_count }
 
 // Every run tries the seeds below this one, as well as generated ones.
-pub const fixed_seeds = 60
+pub const fixed_seeds = 100
 
 pub data Sample { design: Design, profile: Text, listed: List<Box> }
 
@@ -56,7 +56,20 @@ pub fn draw_design(edit rng: Rng) -> Design {
   cover_limit = rng.below(6)
   for _ in 0..20 {
     cover = draw_cover(edit rng)
-    if design.covers.size < cover_limit and design.can_have(cover) { design.covers.push(cover) }
+    if design.covers.size >= cover_limit or not design.can_have(cover) { continue }
+
+    // Some are cut into one for each bay, so that a long box can stand on two.
+    if rng.below(3) == 0 {
+      for bay in cover.bays { design.covers.push(Cover { ..cover, bays: [bay] }) }
+    } else {
+      design.covers.push(cover)
+    }
+  }
+
+  for bay in [2, 4, 6] {
+    has_both_sides =
+      [bay - 1, bay + 1].all(side => design.stacks.any(given => given.bays.has(side)))
+    if has_both_sides and rng.below(4) == 0 { design.bulkheads.push(bay) }
   }
 
   design
@@ -106,6 +119,7 @@ type HardCase =
   | center_row_in_some_bays
   | lifted_off_one_of_two_covers
   | covered_at_one_end
+  | beside_a_bulkhead
   | listed_twice
 
 fn Sample.meets(self, case: HardCase, box: Box) -> Bool {
@@ -121,6 +135,7 @@ fn Sample.meets(self, case: HardCase, box: Box) -> Bool {
     :lifted_off_one_of_two_covers => box.layer == deck_layer and @bridges_to_a_cover_that_stays(box)
     :covered_at_one_end =>
       @design.is_uncovered(box) and not @design.covers_meeting(@design.footprint(box)).is_empty()
+    :beside_a_bulkhead => box.bays().any(bay => @design.bulkheads.has(bay + 1))
     :listed_twice => @listed.count(other => other == box) > 1
   }
 }

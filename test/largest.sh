@@ -41,3 +41,16 @@ expect_lines 1 $((146 * 100 * 49)) check ship crowded
 # The boxes in the way spread two bay numbers aft with each tier. That's 2, 4 … 46 in the hold's
 # one row, and 50, 52 … 98 in each row on deck.
 expect_lines 1 $((23 * 24 + 100 * 25 * 74)) lift ship crowded 010002
+
+# The same ship with every bulkhead, and a cover under each pair of neighboring rows in each bay.
+grep -v cover ship > divided
+awk 'BEGIN {
+  for (bay = 1; bay <= 99; bay += 2) {
+    if (bay < 99) printf "bulkhead bay %02d\n", bay + 1
+    for (row = 1; row <= 99; row++)
+      printf "cover bays %02d from row %02d to row %02d\n", bay, row, (row > 1 ? row - 2 : 0)
+  }
+}' >> divided
+expect_lines 0 1 check divided full
+expect_lines 0 $((23 + 2 * 25)) lift divided full 999902
+expect_lines 2 0 check divided crowded
