@@ -342,8 +342,11 @@ pub fn Ship.add_cover(edit self, bays: Span, from_row: TwoDigits, to_row: TwoDig
     starboard_edge: max(from, to) + rows.box_width / 2,
   }
 
-  // Two covers may share one row, since a box can stand on their seam.
-  if @covers.first_where(other => cover.width_shared_with(other) > rows.box_width) is some(other) {
+  // Two covers may share one row, since a box can stand on their seam. So there's no limit to the
+  // covers that are one row wide, and comparing each of those with all the others would be slow.
+  if from_row != to_row
+      and @covers.first_where(other => cover.width_shared_with(other) > rows.box_width)
+        is some(other) {
     fail BadLayout.covers_overlap(max(cover.fore_bay, other.fore_bay))
   }
 

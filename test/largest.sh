@@ -54,3 +54,13 @@ awk 'BEGIN {
 expect_lines 0 1 check divided full
 expect_lines 0 $((23 + 2 * 25)) lift divided full 999902
 expect_lines 2 0 check divided crowded
+
+# A cover that's one row wide overlaps no other, so a ship can have all 127,500 of them.
+grep -v cover ship > narrow
+awk 'BEGIN {
+  for (fore = 1; fore <= 99; fore += 2)
+    for (aft = fore; aft <= 99; aft += 2)
+      for (row = 0; row <= 99; row++)
+        printf "cover bays %02d-%02d from row %02d to row %02d\n", fore, aft, row, row
+}' >> narrow
+expect_lines 0 $((23 + 50 * 25)) lift narrow full 999902
