@@ -353,7 +353,15 @@ pub fn Ship.add_cover(edit self, bays: Span, from_row: TwoDigits, to_row: TwoDig
   @covers.push(cover)
 }
 
-fn Ship.has_short_bay(self, bay: Int) -> Bool { @stacks.any((stack, _) => stack.bay == bay) }
+fn Ship.has_short_bay(self, bay: Int) -> Bool {
+  claim result == any row: Int { @has_stack(:hold, bay, row) or @has_stack(:deck, bay, row) }
+
+  prove every stack, _ in @stacks {
+    @has_stack(:hold, stack.bay, stack.row) or @has_stack(:deck, stack.bay, stack.row)
+  }
+
+  @stacks.any((stack, _) => stack.bay == bay)
+}
 
 // Adds a bulkhead between the two short bays that are beside `bay`.
 pub fn Ship.add_bulkhead(edit self, bay: TwoDigits) {
