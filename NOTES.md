@@ -21,6 +21,13 @@ None.
    uncovered.
 10. No accepted profile has two covers that share more than one row in a bay.
 11. No accepted box crosses a bulkhead, and a bulkhead rules out no other box.
+12. Every step of a port call can be done when its turn comes. No box is taken from or put under
+    another box or a closed cover, no box stands on an open cover, and the stow never has an overlap
+    or an unsupported box.
+13. Exactly the port's boxes are discharged. Every other box sails once, with its own port, or is
+    named as having no place.
+14. `discharge` and `sail` print nothing for a stow with problems. They never exit with 0 if a box
+    has no place, or if the ship has covers and an uncovered box leaves the hold.
 
 ## Other rules that a user would notice
 - If either file has a mistake, nothing is printed but the first mistake on each bad line. A
@@ -48,3 +55,10 @@ None.
 - If the stow has a problem anywhere, `lift` still prints its list, but warns and exits with 1.
   That warning comes before the one about an uncovered box.
 - `lift` needs the box's own code. Given 010182 where 020182 stands, it refuses and names that box.
+- The code that's given to `lift` on the command line takes no port.
+- A code that's listed twice has the ports of both listings, so a call at either is refused for the
+  overlap, with 1, and not for an unknown port.
+- Each `cover` line is a cover of its own. So a one-row cover that's given twice is opened, closed
+  and counted twice.
+- A box that has no place still counts as set aside. The warning about it leaves out its port, in
+  `sail` too.
