@@ -241,6 +241,7 @@ test "lift warns of the stow's problems before an uncovered box" with scenarios 
 test "lift refuses a box that isn't on board" with scenarios {
   (code, message) = each(
     ("1018", "expected six digits, not \"1018\""),
+    ("020182:NLRTM", "expected six digits, not \"020182:NLRTM\""),
     ("090182", "090182: the ship has no bay 09"),
     ("050182", "050182 isn't in the list of positions"),
     ("010182", "010182 isn't in the list of positions, but its space is taken by 020182"),
@@ -322,6 +323,31 @@ test "a code that names no place is refused, and nothing else is printed" with s
           "slots: standard input: line 4: 010082: bay 01 has no slot in that row and tier",
         ]),
       }
+  })
+}
+
+test "describe, check and lift answer as they would without ports" with scenarios {
+  command = each("describe ship -", "check ship -", "lift ship - 020002")
+  with_tool(() => {
+    expect run_command(command, input: "020002:NLRTM 020004 020182:US2AB 020182:DEHAM# twice")
+      == run_command(command, input: "020002 020004 020182 020182")
+  })
+}
+
+test "anything but a port after the colon is a mistake in the file" with scenarios {
+  with_tool(() => {
+    input = "010002:\n010002:nlrtm\n010002: NLRTM\n010002:NLRTM:DEHAM\n01002:NLRTM\n090002:NLRTM"
+    expect run_command("check ship -", input: input) == CommandResult {
+      exit_code: 2,
+      stderr: lines([
+        `slots: standard input: line 1: 010002: expected a port like NLRTM, not ""`,
+        `slots: standard input: line 2: 010002: expected a port like NLRTM, not "nlrtm"`,
+        `slots: standard input: line 3: 010002: expected a port like NLRTM, not ""`,
+        `slots: standard input: line 4: 010002: expected a port like NLRTM, not "NLRTM:DEHAM"`,
+        `slots: standard input: line 5: expected six digits, not "01002:NLRTM"`,
+        "slots: standard input: line 6: 090002: the ship has no bay 09",
+      ]),
+    }
   })
 }
 

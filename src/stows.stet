@@ -1,31 +1,56 @@
 // The boxes on board a ship.
 import ./codes { Code, TwoDigits, share_a_bay }
 import ./entries { BadEntry, words_in, words_of }
+import ./ports { Port }
 import ./rows { Side }
 import ./ships { Ship }
 
 pub type Stow {
   pub readonly ship: Ship,
   pub readonly counts: Map<Code, Int> = Map(),  // How often each code was listed, in listed order.
+  ports: Map<Code, List<Port>> = Map(),
 }
   claim every code, count in @counts { @ship.fits(code) and count >= 1 }
+  claim every code, listed in @ports { listed.size <= (@counts.get(code) else 0) }
 
 pub fn Stow.new(take ship: Ship) -> Stow { Stow { ship } }
 
-pub fn Stow.add(edit self, code: Code) {
+pub fn Stow.add(edit self, code: Code, port: Port?) {
   claim succeeds == (old @ship).fits(code)
   claim if succeeds { @counts.get(code) == ((old @counts).get(code) else 0) + 1 }
   claim every other: Code {
     other == code or @counts.get(other) == (old @counts).get(other)
   }
 
+  claim if succeeds {
+    @ports_of(code)
+      == if port is some(name) {
+        (old self).ports_of(code) + [name]
+      } else {
+        (old self).ports_of(code)
+      }
+  }
+
+  claim every other: Code {
+    other == code or @ports_of(other) == (old self).ports_of(other)
+  }
+
   if @ship.misfit(code) is some(misfit) { fail BadEntry { message: "{code}: {misfit}" } }
   @counts.get_or_insert(code, 0) += 1
+  if port is some(name) { @ports.get_or_insert(code, []).push(name) }
 }
 
 pub fn Stow.has(self, code: Code) -> Bool { @counts.has(code) }
 
 pub fn Stow.count(self, code: Code) -> Int { @counts.get(code) else 0 }
+
+// Only a code that was listed more than once can have several ports.
+pub fn Stow.ports_of(self, code: Code) -> [Port] {
+  listed = @ports.get(code) else return []
+  listed
+}
+
+pub fn Stow.is_for(self, code: Code, port: Port) -> Bool { @ports_of(code).has(port) }
 
 // Returns the boxes in `row` and `tier` that share a short bay with `code`, from the bow aft.
 pub fn Stow.abreast(self, code: Code, row: TwoDigits, tier: TwoDigits) -> List<Code> {
@@ -77,6 +102,13 @@ pub fn parse(take ship: Ship, lines: [Text]) -> Stow {
     every code: Code { result.count(code) == times_written(code, words_in(lines)) }
   }
 
+  // A code has the ports that are written with it, and no others.
+  claim if succeeds {
+    every code: Code, port: Port {
+      result.is_for(code, port) == is_written_for(code, port, words_in(lines))
+    }
+  }
+
   claim if succeeds { identical(result.ship, old ship) }
 
   var stow = Stow.new(ship), mistakes = List<Text>()
@@ -86,6 +118,12 @@ pub fn parse(take ship: Ship, lines: [Text]) -> Stow {
     invariant mistakes.is_empty() == are_places(old ship, words_of(all[..at]))
     invariant if mistakes.is_empty() {
       every code: Code { stow.count(code) == times_written(code, words_of(all[..at])) }
+    }
+
+    invariant if mistakes.is_empty() {
+      every code: Code, port: Port {
+        stow.is_for(code, port) == is_written_for(code, port, words_of(all[..at]))
+      }
     }
 
     add_words(edit stow, entry.words) catch bad { mistakes.push(entry.blame(bad)) }
@@ -103,6 +141,13 @@ fn add_words(edit stow: Stow, words: [Str]) {
     }
   }
 
+  claim if succeeds {
+    every code: Code, port: Port {
+      stow.is_for(code, port)
+        == ((old stow).is_for(code, port) or is_written_for(code, port, words))
+    }
+  }
+
   claim identical(stow.ship, old stow.ship)
 
   for at, word in words {
@@ -111,17 +156,50 @@ fn add_words(edit stow: Stow, words: [Str]) {
       stow.count(code) == (old stow).count(code) + times_written(code, words[..at])
     }
 
-    code = Code.parse(word) else fail BadEntry { message: "expected six digits, not \"{word}\"" }
-    stow.add(code)
+    invariant every code: Code, port: Port {
+      stow.is_for(code, port)
+        == ((old stow).is_for(code, port) or is_written_for(code, port, words[..at]))
+    }
+
+    (code, port) = parse_word(word)
+    stow.add(code, port)
   }
+}
+
+// Reads "020182:NLRTM", or "020182" by itself.
+fn parse_word(word: Str) -> (Code, Port?) {
+  claim succeeds == (code_in(word) is not none)
+  claim if succeeds {
+    code_in(word) == result.0
+      and if result.1 is some(port) {
+        word.size == 12 and word[7..] == port
+      } else {
+        word.size == 6
+      }
+  }
+
+  (digits, after) = word.cut(':')
+  code = Code.parse(digits) else fail BadEntry { message: "expected six digits, not \"{word}\"" }
+  name = after else return (code, none)
+  port = Port.of(name) else fail BadEntry { message: "{code}: {ports.refusal(name)}" }
+  (code, port)
+}
+
+spec fn code_in(word: [u8]) -> Code? {
+  has_port = word.size == 12 and word[6] == ':' and ports.is_port(word[7..])
+  if word.size == 6 or has_port { Code.parse(word[..6]) } else { none }
 }
 
 spec fn are_places(ship: Ship, words: [List<u8>]) -> Bool {
-  every word in words {
-    word.size == 6 and Code.parse(word) is some(code) and ship.fits(code)
-  }
+  every word in words { code_in(word) is some(code) and ship.fits(code) }
 }
 
 spec fn times_written(code: Code, words: [List<u8>]) -> Int {
-  words.count(word => word.size == 6 and Code.parse(word) == code)
+  words.count(word => code_in(word) == code)
+}
+
+spec fn is_written_for(code: Code, port: Port, words: [List<u8>]) -> Bool {
+  any word in words {
+    code_in(word) == code and word.size == 12 and word[7..] == port
+  }
 }
