@@ -9,7 +9,7 @@ pub data Block {
   aft_bay: Int,
   port_edge: Int,  // Its two sides, as `rows.offset` measures them.
   starboard_edge: Int,
-}
+} where port_edge < starboard_edge
 
 // Whether lifting `lower` straight up would hit this block.
 pub fn Block.is_above(self, lower: Block) -> Bool {
@@ -35,12 +35,70 @@ fn Block.is_within(self, lower: Block) -> Bool {
     and @starboard_edge <= lower.starboard_edge
 }
 
-pub spec fn is_in_the_way(block: Block, wanted: Block, lifted: [Block]) -> Bool {
-  block.is_above(wanted) or any other in lifted { block.is_above(other) }
+// Blocks, filed under each fore-and-aft strip of the ship that they lie in. A strip is half a box
+// wide, and goes by its port edge. A search then looks at few of the blocks on a large ship.
+pub type Strips { blocks: Map<Int, List<Block>> = Map() }
+  claim every strip: Int, block: Block {
+    lying_in(@blocks, strip).has(block)
+      == (lying_in(@blocks, block.port_edge).has(block)
+        and block.port_edge <= strip < block.starboard_edge)
+  }
+
+fn lying_in(blocks: Map<Int, List<Block>>, strip: Int) -> [Block] {
+  found = blocks.get(strip) else return []
+  found
 }
 
-// Returns the blocks that are above `wanted`, or above another of those, from the bottom up.
-pub fn in_the_way(blocks: [Block], wanted: Block) -> List<Block> {
+pub spec fn Strips.has(self, block: Block) -> Bool { lying_in(@blocks, block.port_edge).has(block) }
+
+pub fn Strips.of(blocks: [Block]) -> Strips {
+  claim every block: Block { result.has(block) == blocks.has(block) }
+
+  var strips = Strips {}
+  for block in blocks { strips.add(block) }
+  strips
+}
+
+fn Strips.add(edit self, block: Block) {
+  claim every other: Block { @has(other) == (other == block or (old self).has(other)) }
+
+  for strip in block.port_edge..block.starboard_edge {
+    @blocks.get_or_insert(strip, []).push(block)
+  }
+}
+
+// Tries the blocks that have some of their width in common with `block`.
+inline fn Strips.any_in_line(self, block: Block, passes: fn(Block) -> Bool) -> Bool {
+  any strip in block.port_edge..block.starboard_edge { lying_in(@blocks, strip).any(passes) }
+}
+
+pub fn Strips.has_any_above(self, lower: Block) -> Bool {
+  claim result == any upper: Block { @has(upper) and upper.is_above(lower) }
+
+  @any_in_line(lower, upper => upper.is_above(lower))
+}
+
+pub fn Strips.has_any_below(self, upper: Block) -> Bool {
+  claim result == any lower: Block { @has(lower) and upper.is_above(lower) }
+
+  @any_in_line(upper, lower => upper.is_above(lower))
+}
+
+// Adds a block, unless it's wholly over one that's there already.
+fn Strips.widen(edit self, block: Block) {
+  claim every upper: Block {
+    @has_any_below(upper) == ((old self).has_any_below(upper) or upper.is_above(block))
+  }
+
+  if not @any_in_line(block, lower => block.is_within(lower)) { @add(block) }
+}
+
+pub spec fn is_in_the_way(block: Block, wanted: [Block], lifted: [Block]) -> Bool {
+  (any other in wanted { block.is_above(other) }) or any other in lifted { block.is_above(other) }
+}
+
+// Returns the blocks that are above any of `wanted`, or above another of those, from the bottom up.
+pub fn in_the_way(blocks: [Block], wanted: [Block]) -> List<Block> {
   claim every block: Block {
     result.has(block) == (blocks.has(block) and is_in_the_way(block, wanted, result))
   }
@@ -49,13 +107,14 @@ pub fn in_the_way(blocks: [Block], wanted: Block) -> List<Block> {
 
   // Each block is compared only with those that made the cleared space wider. On a large ship they
   // are far fewer than all that are lifted.
-  var lifted = List<Block>(), wideners: List<Block> = [wanted]
+  var lifted = List<Block>(), wideners = Strips {}
+  for block in wanted.sorted_by(block => block.height) { wideners.widen(block) }
+
   rising = blocks.sorted_by(block => block.height)
   for at, block in rising {
     // The wideners stand for all that's lifted so far.
-    invariant every lower in wideners { lower == wanted or lifted.has(lower) }
-    invariant every other in lifted {
-      any lower in wideners { other.is_within(lower) }
+    invariant every other: Block {
+      wideners.has_any_below(other) == is_in_the_way(other, wanted, lifted)
     }
 
     // Nothing later is lower, so what was decided about each earlier block stays right.
@@ -69,8 +128,8 @@ pub fn in_the_way(blocks: [Block], wanted: Block) -> List<Block> {
 
     invariant every other: Block { lifted.count_of(other) <= rising[..at].count_of(other) }
 
-    if not wideners.any(lower => block.is_above(lower)) { continue }
-    if not wideners.any(lower => block.is_within(lower)) { wideners.push(block) }
+    if not wideners.has_any_below(block) { continue }
+    wideners.widen(block)
     lifted.push(block)
   }
 

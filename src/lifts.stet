@@ -1,11 +1,12 @@
-// Which boxes to lift off to reach one, and in what order.
-import ./blocks { Block }
+// Which boxes to lift off to reach others, and in what order.
+import ./blocks { Block, Strips }
 import ./codes { Code, share_a_bay }
 import ./ships { Level, Ship }
 import ./stows { Stow }
 
-// Returns the boxes to lift off, a tier at a time from the top, and within a tier by code.
-pub fn lifting_list(stow: Stow, wanted: Code) -> List<Code> {
+// Returns the boxes to lift off, a tier at a time from the top, and within a tier by code. A wanted
+// box is among them only if it's in the way of another.
+pub fn lifting_list(stow: Stow, wanted: [Code]) -> List<Code> {
   // No box is named before one that's higher, so none comes before one that rests on it.
   claim every first in 0..result.size {
     every later in first..result.size { result[later].tier <= result[first].tier }
@@ -25,7 +26,7 @@ pub fn lifting_list(stow: Stow, wanted: Code) -> List<Code> {
     }
   }
 
-  // Nothing that stays on board pins down the wanted box, or a box that's lifted.
+  // Nothing that stays on board pins down a wanted box, or a box that's lifted.
   claim every code, _ in stow.counts {
     if pins_any(stow.ship, code, wanted, result) { result.has(code) }
   }
@@ -35,7 +36,7 @@ pub fn lifting_list(stow: Stow, wanted: Code) -> List<Code> {
   claim every code: Code { result.count_of(code) <= 1 }
 
   // A hatch cover is lifted like a box, so all that stands on it has to come off too.
-  lifted = blocks.in_the_way(blocks_on_board(stow), stow.ship.block_of(wanted))
+  lifted = blocks.in_the_way(blocks_on_board(stow), wanted.map(code => stow.ship.block_of(code)))
   list = codes_in_order(lifted)
 
   prove every block in lifted {
@@ -93,24 +94,25 @@ fn codes_in_order(lifted: [Block]) -> List<Code> {
 }
 
 // Returns the box to warn of, if a forgotten `cover` line may have left boxes off `list`.
-pub fn first_uncovered(ship: Ship, wanted: Code, list: [Code]) -> Code? {
-  proved require ship.fits(wanted) and every code in list { ship.fits(code) }
-  claim (result is not none) == misses_a_cover(ship, wanted, list)
-  claim if result is some(code) {
-    is_uncovered(ship, code) and (code == wanted or list.has(code))
-  }
+pub fn first_uncovered(ship: Ship, list: [Code]) -> Code? {
+  proved require every code in list { ship.fits(code) }
+  claim (result is not none) == misses_a_cover(ship, list)
+  claim if result is some(code) { is_uncovered(ship, code) and list.has(code) }
 
   if ship.covers.is_empty() { return none }
-  if lacks_a_cover(ship, wanted) { return wanted }
-  list.first_where(code => lacks_a_cover(ship, code))
+  covers = Strips.of(ship.covers)
+  list.first_where(code => lacks_a_cover(ship, covers, code))
 }
 
-fn lacks_a_cover(ship: Ship, code: Code) -> Bool {
-  claim if ship.fits(code) { result == is_uncovered(ship, code) }
+fn lacks_a_cover(ship: Ship, covers: Strips, code: Code) -> Bool {
+  claim if ship.fits(code)
+      and (every cover: Block { covers.has(cover) == ship.covers.has(cover) }) {
+    result == is_uncovered(ship, code)
+  }
 
   ship.level_of(code.tier) == :hold and [code.fore_bay(), code.aft_bay()].any(bay => {
     end = Block { ..ship.block_of(code), fore_bay: bay, aft_bay: bay }
-    not ship.covers.any(cover => cover.is_above(end))
+    not covers.has_any_above(end)
   })
 }
 
@@ -125,9 +127,8 @@ spec fn is_uncovered(ship: Ship, code: Code) -> Bool {
 }
 
 // Whether the profile gives covers, and yet a box that has to come out of the hold is uncovered.
-pub spec fn misses_a_cover(ship: Ship, wanted: Code, list: [Code]) -> Bool {
-  not ship.covers.is_empty()
-    and (is_uncovered(ship, wanted) or any code in list { is_uncovered(ship, code) })
+pub spec fn misses_a_cover(ship: Ship, list: [Code]) -> Bool {
+  not ship.covers.is_empty() and any code in list { is_uncovered(ship, code) }
 }
 
 spec fn is_in(ship: Ship, level: Level, code: Code) -> Bool {
@@ -144,8 +145,9 @@ spec fn pins(ship: Ship, upper: Code, lower: Code) -> Bool {
   }
 }
 
-spec fn pins_any(ship: Ship, upper: Code, wanted: Code, lifted: [Code]) -> Bool {
-  pins(ship, upper, wanted) or any lower in lifted { pins(ship, upper, lower) }
+spec fn pins_any(ship: Ship, upper: Code, wanted: [Code], lifted: [Code]) -> Bool {
+  (any lower in wanted { pins(ship, upper, lower) })
+    or any lower in lifted { pins(ship, upper, lower) }
 }
 
 // `pins` shares `is_above` with the code, so this says what that means where a box meets a cover.
@@ -160,26 +162,26 @@ pub proof fn a_cover_is_under_the_deck_and_over_the_hold(ship: Ship, cover: Bloc
 }
 
 // `lifted` is what `in_the_way` returns, and `list` has its boxes.
-spec fn is_answer(stow: Stow, wanted: Code, lifted: [Block], list: [Code]) -> Bool {
+spec fn is_answer(stow: Stow, wanted: [Code], lifted: [Block], list: [Code]) -> Bool {
   (every block: Block {
     lifted.has(block)
       == (is_on_board(stow, block)
-        and blocks.is_in_the_way(block, stow.ship.block_of(wanted), lifted))
+        and blocks.is_in_the_way(block, wanted.map(code => stow.ship.block_of(code)), lifted))
   }) and every code: Code { list.has(code) == lifted.has(stow.ship.block_of(code)) }
 }
 
-proof fn nothing_is_left(stow: Stow, wanted: Code, lifted: [Block], list: [Code], code: Code) {
+proof fn nothing_is_left(stow: Stow, wanted: [Code], lifted: [Block], list: [Code], code: Code) {
   require is_answer(stow, wanted, lifted, list), stow.has(code)
   claim if pins_any(stow.ship, code, wanted, list) { list.has(code) }
 }
 
-proof fn is_needed(stow: Stow, wanted: Code, lifted: [Block], list: [Code], code: Code) {
+proof fn is_needed(stow: Stow, wanted: [Code], lifted: [Block], list: [Code], code: Code) {
   require is_answer(stow, wanted, lifted, list), list.has(code)
   claim pins_any(stow.ship, code, wanted, list)
 
   ship = stow.ship
   block = ship.block_of(code)
-  if block.is_above(ship.block_of(wanted)) { return }
+  if wanted.any(lower => block.is_above(ship.block_of(lower))) { return }
   under = lifted.first_where(other => block.is_above(other)) else return
   if under.code is some(lower) {
     prove list.has(lower) and pins(ship, code, lower)
@@ -187,7 +189,7 @@ proof fn is_needed(stow: Stow, wanted: Code, lifted: [Block], list: [Code], code
   }
 
   // It's over a cover. All covers are at one height, so that was lifted for the sake of a box.
-  if under.is_above(ship.block_of(wanted)) { return }
+  if wanted.any(lower => under.is_above(ship.block_of(lower))) { return }
   covered = lifted.first_where(other => under.is_above(other)) else return
   prove covered.code is some(lower) and list.has(lower) and pins(ship, code, lower)
 }

@@ -108,12 +108,12 @@ fn check(stow: Stow) -> u8 {
 }
 
 fn lift(stow: Stow, wanted: Code) -> u8 {
-  spec to_lift = lifts.lifting_list(stow, wanted)
+  spec to_lift = lifts.lifting_list(stow, [wanted])
   claim if not stow.has(wanted) {
     fails Stop { exit_code: 2, .. }
   } else if print_lines failed _ {
     fails Stop { exit_code: 3, .. }
-  } else if is_sound(stow) and not lifts.misses_a_cover(stow.ship, wanted, to_lift) {
+  } else if is_sound(stow) and not lifts.misses_a_cover(stow.ship, [wanted] + to_lift) {
     succeeds and result == 0
   } else {
     fails Stop { exit_code: 1, .. }
@@ -124,7 +124,7 @@ fn lift(stow: Stow, wanted: Code) -> u8 {
   }
 
   if not stow.has(wanted) { fail refuse(wording.not_on_board(stow, wanted)) }
-  list = lifts.lifting_list(stow, wanted)
+  list = lifts.lifting_list(stow, [wanted])
   print_lines(list.map(code => "{code}"))
 
   // A problem means that the list of positions is wrong somewhere, so a box may be missing above.
@@ -134,7 +134,7 @@ fn lift(stow: Stow, wanted: Code) -> u8 {
     doubts.push("check finds {problem_count.with_noun("problem", "problems")}")
   }
 
-  if lifts.first_uncovered(stow.ship, wanted, list) is some(code) {
+  if lifts.first_uncovered(stow.ship, [wanted] + list) is some(code) {
     doubts.push("no cover is over {code}")
   }
 
