@@ -40,7 +40,7 @@ pub fn lifting_list(stow: Stow, wanted: [Code]) -> List<Code> {
   list = codes_in_order(lifted)
 
   prove every block in lifted {
-    stow.ship.covers.has(block)
+    stow.ship.has_cover(block)
       or (block.code is some(code)
         and list.has(code)
         and stow.has(code)
@@ -70,14 +70,14 @@ fn blocks_on_board(stow: Stow) -> List<Block> {
   claim every block: Block { result.has(block) == is_on_board(stow, block) }
   claim every block: Block { block.code is none or result.count_of(block) <= 1 }
 
-  stow.counts.keys().map(code => stow.ship.block_of(code)) + stow.ship.covers
+  stow.counts.keys().map(code => stow.ship.block_of(code)) + stow.ship.cover_blocks()
 }
 
 spec fn is_on_board(stow: Stow, block: Block) -> Bool {
   if block.code is some(code) {
     stow.has(code) and block == stow.ship.block_of(code)
   } else {
-    stow.ship.covers.has(block)
+    stow.ship.has_cover(block)
   }
 }
 
@@ -100,13 +100,12 @@ pub fn first_uncovered(ship: Ship, list: [Code]) -> Code? {
   claim if result is some(code) { is_uncovered(ship, code) and list.has(code) }
 
   if ship.covers.is_empty() { return none }
-  covers = Strips.of(ship.covers)
+  covers = Strips.of(ship.cover_blocks())
   list.first_where(code => lacks_a_cover(ship, covers, code))
 }
 
 fn lacks_a_cover(ship: Ship, covers: Strips, code: Code) -> Bool {
-  claim if ship.fits(code)
-      and (every cover: Block { covers.has(cover) == ship.covers.has(cover) }) {
+  claim if ship.fits(code) and (every cover: Block { covers.has(cover) == ship.has_cover(cover) }) {
     result == is_uncovered(ship, code)
   }
 
@@ -120,8 +119,8 @@ fn lacks_a_cover(ship: Ship, covers: Strips, code: Code) -> Bool {
 spec fn is_uncovered(ship: Ship, code: Code) -> Bool {
   is_in(ship, :hold, code) and any bay in [code.fore_bay(), code.aft_bay()] {
     not any cover in ship.covers {
-      cover.fore_bay <= bay <= cover.aft_bay
-        and cover.port_edge <= ship.offset(code) <= cover.starboard_edge
+      cover.block.fore_bay <= bay <= cover.block.aft_bay
+        and cover.block.port_edge <= ship.offset(code) <= cover.block.starboard_edge
     }
   }
 }
@@ -141,7 +140,7 @@ spec fn pins(ship: Ship, upper: Code, lower: Code) -> Bool {
     and share_a_bay(upper, lower)
     and -2 < ship.offset(upper) - ship.offset(lower) < 2
   is_over or any cover in ship.covers {
-    ship.block_of(upper).is_above(cover) and cover.is_above(ship.block_of(lower))
+    ship.block_of(upper).is_above(cover.block) and cover.block.is_above(ship.block_of(lower))
   }
 }
 
@@ -152,7 +151,7 @@ spec fn pins_any(ship: Ship, upper: Code, wanted: [Code], lifted: [Code]) -> Boo
 
 // `pins` shares `is_above` with the code, so this says what that means where a box meets a cover.
 pub proof fn a_cover_is_under_the_deck_and_over_the_hold(ship: Ship, cover: Block, code: Code) {
-  require ship.covers.has(cover), ship.fits(code)
+  require ship.has_cover(cover), ship.fits(code)
 
   spec is_in_line = (cover.fore_bay <= code.fore_bay() <= cover.aft_bay
       or cover.fore_bay <= code.aft_bay() <= cover.aft_bay)

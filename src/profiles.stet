@@ -1,8 +1,7 @@
 // Reads a ship profile. README.md describes the format.
-import ./blocks { Block }
 import ./codes { TwoDigits }
 import ./entries { BadEntry, BadFile, Entry, words_on }
-import ./ships { BadLayout, Level, Ship, Span }
+import ./ships { BadLayout, Cover, Level, Ship, Span }
 
 const stacks_usage = "expected a line like: hold bays 01-07 rows 00-04 tiers 02-08"
 const cover_usage = "expected a line like: cover bays 01-03 from row 04 to row 03"
@@ -126,7 +125,8 @@ fn add_cover(edit ship: Ship, words: [Str]) {
 
   ["cover", "bays", bays, "from", "row", from, "to", "row", to] = words
     else fail BadEntry { message: cover_usage }
-  ship.add_cover(parse_span(bays), parse_number(from), parse_number(to)) catch BadLayout(e) {
+  name = words.join(" ")
+  ship.add_cover(name, parse_span(bays), parse_number(from), parse_number(to)) catch BadLayout(e) {
     fail BadEntry { message: "{e}" }
   }
 }
@@ -183,13 +183,13 @@ spec fn gives_slot(words: [List<u8>], level: Level, bay: Int, row: Int, tier: In
 
 spec fn is_cover_line(words: [List<u8>]) -> Bool { words.size > 0 and words[0] == "cover" }
 
-spec fn gives_cover(words: [List<u8>], ship: Ship, cover: Block) -> Bool {
+spec fn gives_cover(words: [List<u8>], ship: Ship, cover: Cover) -> Bool {
   [_, _, bay_word, _, _, from_word, _, _, to_word] = words else return false
   is_cover_line(words)
     and span_in(bay_word) is some(bays)
     and span_in(from_word) is some(from)
     and span_in(to_word) is some(to)
-    and ship.is_cover_for(cover, bays, from.first, to.first)
+    and ship.is_cover_for(cover.block, bays, from.first, to.first)
 }
 
 spec fn gives_bulkhead(words: [List<u8>], bay: Int) -> Bool {

@@ -59,6 +59,16 @@ test "a refused line leaves nothing behind for later lines to clash with" {
   expect refusal(profile) == "line 2: bay 03 row 01 is already given"
 }
 
+test "a cover is named in its line's own words, with single spaces" {
+  ship = read("""
+    cover  bays 03-03\tfrom row 01   to row 02 # aft
+    deck bays 01-03 rows 01-02 tiers 82
+      cover bays 01 from row 02 to row 01
+    """)
+  expect ship.covers.map(cover => cover.name)
+    == ["cover bays 03-03 from row 01 to row 02", "cover bays 01 from row 02 to row 01"]
+}
+
 test "a cover has to lie under rows that the deck has" {
   profile = """
     cover bays 01-03 from row 02 to row 01

@@ -17,10 +17,13 @@ pub spec fn Span.has_short_bay(self, bay: Int) -> Bool { @has(bay) and bay % 2 =
 // A column of short slots, one above another.
 data Stack { level: Level, bay: Int, row: Int }
 
+// A hatch cover. Its name is its line of the profile, with single spaces.
+pub data Cover { name: Text, block: Block }
+
 pub type Ship {
   stacks: Map<Stack, Span> = Map(),          // The tiers of each stack.
   tiers: Map<Level, Span> = Map(),           // The lowest and highest tier of each level.
-  pub readonly covers: List<Block> = [],     // The hatch covers.
+  pub readonly covers: List<Cover> = [],     // The hatch covers.
   pub readonly bulkheads: Set<Int> = Set(),  // The even bays that they rule out.
 }
   // Every hold tier is below every deck tier, so a tier's number gives its height and its level.
@@ -44,16 +47,21 @@ pub type Ship {
   // Tiers are even, so the covers have a height of their own between the hold and the deck.
   claim every _, tiers in @tiers { are_tiers(tiers) }
   claim every cover in @covers {
-    cover.code is none and @tiers.get(:deck) is some(deck) and cover.height == deck.first - 1
+    cover.block.code is none
+      and @tiers.get(:deck) is some(deck)
+      and cover.block.height == deck.first - 1
   }
 
-  claim every cover in @covers { cover.fore_bay % 2 == 1 and cover.fore_bay <= cover.aft_bay }
+  claim every cover in @covers {
+    cover.block.fore_bay % 2 == 1 and cover.block.fore_bay <= cover.block.aft_bay
+  }
 
   // Two covers share at most one row in a bay.
   claim every at, cover in @covers {
     every earlier in @covers[..at] {
       every bay: Int, a: TwoDigits, b: TwoDigits {
-        if is_under_both(@stacks, cover, bay, a, b) and is_under_both(@stacks, earlier, bay, a, b) {
+        if is_under_both(@stacks, cover.block, bay, a, b)
+            and is_under_both(@stacks, earlier.block, bay, a, b) {
           a == b
         }
       }
@@ -282,14 +290,15 @@ spec fn Ship.has_room_for_cover(self, bays: Span, from_row: TwoDigits, to_row: T
   from = @deck_offset(bays.first, from_row)
   to = @deck_offset(bays.first, to_row)
   every cover in @covers {
-    if cover.fore_bay <= bays.last and bays.first <= cover.aft_bay {
-      max(min(from, to), cover.port_edge + 1) >= min(max(from, to), cover.starboard_edge - 1)
+    block = cover.block
+    if block.fore_bay <= bays.last and bays.first <= block.aft_bay {
+      max(min(from, to), block.port_edge + 1) >= min(max(from, to), block.starboard_edge - 1)
     }
   }
 }
 
 // Adds a hatch cover that lies under two deck rows and all that are physically between them.
-pub fn Ship.add_cover(edit self, bays: Span, from_row: TwoDigits, to_row: TwoDigits) {
+pub fn Ship.add_cover(edit self, name: Str, bays: Span, from_row: TwoDigits, to_row: TwoDigits) {
   claim succeeds
     == (bays.first % 2 == 1
       and bays.last % 2 == 1
@@ -305,7 +314,8 @@ pub fn Ship.add_cover(edit self, bays: Span, from_row: TwoDigits, to_row: TwoDig
   claim if succeeds {
     @covers.last() is some(cover)
       and @covers == old @covers + [cover]
-      and @is_cover_for(cover, bays, from_row, to_row)
+      and cover.name == name
+      and @is_cover_for(cover.block, bays, from_row, to_row)
   }
 
   claim @has_same_slots_as(old self)
@@ -345,12 +355,18 @@ pub fn Ship.add_cover(edit self, bays: Span, from_row: TwoDigits, to_row: TwoDig
   // Two covers may share one row, since a box can stand on their seam. So there's no limit to the
   // covers that are one row wide, and comparing each of those with all the others would be slow.
   if from_row != to_row
-      and @covers.first_where(other => cover.width_shared_with(other) > rows.box_width)
+      and @covers.first_where(other => cover.width_shared_with(other.block) > rows.box_width)
         is some(other) {
-    fail BadLayout.covers_overlap(max(cover.fore_bay, other.fore_bay))
+    fail BadLayout.covers_overlap(max(cover.fore_bay, other.block.fore_bay))
   }
 
-  @covers.push(cover)
+  @covers.push(Cover { name, block: cover })
+}
+
+pub fn Ship.cover_blocks(self) -> List<Block> { @covers.map(cover => cover.block) }
+
+pub spec fn Ship.has_cover(self, block: Block) -> Bool {
+  any cover in @covers { cover.block == block }
 }
 
 fn Ship.has_short_bay(self, bay: Int) -> Bool {
@@ -398,11 +414,11 @@ pub fn Ship.level_of(self, tier: Int) -> Level {
 // Going by heights, a hatch cover is above every slot in the hold and below every slot on deck.
 pub proof fn covers_are_between_the_levels(ship: Ship, bay: Int, row: Int, tier: Int) {
   claim every cover in ship.covers {
-    if ship.has_slot_in(:hold, bay, row, tier) { tier < cover.height }
+    if ship.has_slot_in(:hold, bay, row, tier) { tier < cover.block.height }
   }
 
   claim every cover in ship.covers {
-    if ship.has_slot_in(:deck, bay, row, tier) { tier > cover.height }
+    if ship.has_slot_in(:deck, bay, row, tier) { tier > cover.block.height }
   }
 }
 
