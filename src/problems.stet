@@ -60,14 +60,14 @@ spec fn overlaps_from_aft(stow: Stow, fore: Code, aft: Code) -> Bool {
 pub type Gap = nothing_below | middle_of(Code)
 
 // A box stands on its corner posts, so each end needs the ship, or the same end of a box, under it.
-spec fn is_held_up(stow: Stow, code: Code, end: End) -> Bool {
+pub spec fn is_held_up(stow: Stow, code: Code, end: End) -> Bool {
   stow.ship.is_bottom_slot(code.bay_at(end), code.row, code.tier) or any below, _ in stow.counts {
     below.row == code.row and below.tier == code.tier - 2 and below.bay_at(end) == code.bay_at(end)
   }
 }
 
 pub fn gap_under(stow: Stow, code: Code, end: End) -> Gap? {
-  require stow.has(code)
+  proved require stow.ship.fits(code)
   claim (result is none) == is_held_up(stow, code, end)
 
   bay = code.bay_at(end)

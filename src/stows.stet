@@ -40,6 +40,19 @@ pub fn Stow.add(edit self, code: Code, port: Port?) {
   if port is some(name) { @ports.get_or_insert(code, []).push(name) }
 }
 
+// The last box in the list takes the place of the one that's removed.
+pub fn Stow.remove(edit self, code: Code) {
+  claim not @has(code)
+  claim every other: Code {
+    other == code
+      or (@counts.get(other) == (old @counts).get(other)
+        and @ports_of(other) == (old self).ports_of(other))
+  }
+
+  @counts.swap_remove(code)
+  @ports.swap_remove(code)
+}
+
 pub fn Stow.has(self, code: Code) -> Bool { @counts.has(code) }
 
 pub fn Stow.count(self, code: Code) -> Int { @counts.get(code) else 0 }
