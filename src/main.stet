@@ -3,9 +3,12 @@ import cli
 import io
 import system
 import unicode
+import ./calls { Call }
 import ./codes { Code }
 import ./entries { BadFile }
 import ./lifts
+import ./plans
+import ./ports { Port }
 import ./problems { is_sound }
 import ./profiles
 import ./stows { Stow }
@@ -18,6 +21,8 @@ type Command =
   | check(ship: cli.File, positions: cli.FileOrDash)     // report overlaps and unsupported boxes
   // list the boxes to lift off to reach one
   | lift(ship: cli.File, positions: cli.FileOrDash, code: Text)
+  // plan the call at a port, step by step
+  | discharge(ship: cli.File, positions: cli.FileOrDash, port: Text)
 
 Command is cli.Cli
 
@@ -128,19 +133,47 @@ fn lift(stow: Stow, wanted: Code) -> u8 {
   print_lines(list.map(code => "{code}"))
 
   // A problem means that the list of positions is wrong somewhere, so a box may be missing above.
-  var doubts = List<Text>()
+  var warnings = List<Text>()
   problem_count = wording.problem_lines(stow).size
   if problem_count > 0 {
-    doubts.push("check finds {problem_count.with_noun("problem", "problems")}")
+    warnings.push(wording.doubt(wording.problems_found(problem_count)))
   }
 
   if lifts.first_uncovered(stow.ship, [wanted] + list) is some(code) {
-    doubts.push("no cover is over {code}")
+    warnings.push(wording.no_cover_warning(code))
   }
 
-  if doubts.is_empty() { return exit_ok }
-  warnings = doubts.map(doubt => "don't rely on this list: {doubt}")
+  if warnings.is_empty() { return exit_ok }
   fail Stop { exit_code: exit_bad_stow, messages: warnings }
+}
+
+fn parse_port(name: Str) -> Port { Port.of(name) else fail refuse(ports.refusal(name)) }
+
+fn plan_call(stow: Stow, port: Port) -> Call {
+  if stow.boxes_for(port).is_empty() { fail refuse("no box is for {port}") }
+
+  problem_count = wording.problem_lines(stow).size
+  if problem_count > 0 {
+    fail Stop { exit_code: exit_bad_stow, messages: [wording.problems_found(problem_count)] }
+  }
+
+  plans.plan(stow, port)
+}
+
+fn warn_about(call: Call) {
+  var warnings = List<Text>()
+  if lifts.first_uncovered(call.arrival.ship, call.taken_off()) is some(box) {
+    warnings.push(wording.no_cover_warning(box))
+  }
+
+  if call.without_place().first() is some(box) { warnings.push("no place for {box}") }
+  if not warnings.is_empty() { fail Stop { exit_code: exit_bad_stow, messages: warnings } }
+}
+
+fn discharge(call: Call) -> u8 {
+  print_lines(wording.plan_lines(call))
+  warn_about(call)
+  exit_ok
 }
 
 fn run() -> u8 {
@@ -156,6 +189,10 @@ fn run() -> u8 {
     :lift(ship, positions, digits) => {
       wanted = Code.parse(digits) else fail refuse("expected six digits, not \"{digits}\"")
       lift(load(ship, positions), wanted)
+    }
+    :discharge(ship, positions, name) => {
+      port = parse_port(name)
+      discharge(plan_call(load(ship, positions), port))
     }
   }
 }

@@ -412,6 +412,157 @@ test "a reader that goes away ends the tool with 141" with scenarios {
   })
 }
 
+const feeder = """
+  {profile}
+  {fore_cover}
+  cover bays 05-07 from row 04 to row 03
+  bulkhead bay 04
+  """
+
+fn with_feeder(scene: fn()) {
+  scenarios.run(main, autostart: false, files: [("ship", feeder)], scene)
+}
+
+const voyage = """
+  060182:NLRTM 060184:NLRTM 060186:DEHAM 060002:DEHAM
+  020002:NLRTM 020004:DEHAM 020006:NLRTM
+  020382:NLRTM 020384:BEANR 010482 020582:DEHAM
+  """
+
+const left_uneven = """
+  010182:NLRTM 030182:DEHAM 020184:DEHAM 020186
+  010282:NLRTM 030282:NLRTM 020284:US2AB
+  """
+
+test "discharge works one section at a time, and moves what lift would" with scenarios {
+  with_feeder(() => {
+    expect run_command("discharge ship - NLRTM", input: voyage) == CommandResult {
+      stdout: lines([
+        "set aside 020384",
+        "set aside 010482",
+        "discharge 020382",
+        "open cover bays 01-03 from row 04 to row 03",
+        "discharge 020006",
+        "set aside 020004",
+        "discharge 020002",
+        "put back 020004 at 020002",
+        "close cover bays 01-03 from row 04 to row 03",
+        "put back 010482 at 010482",
+        "put back 020384 at 020382",
+        "set aside 060186",
+        "discharge 060184",
+        "discharge 060182",
+        "put back 060186 at 060182",
+        "total: discharge 5, set aside 4, open 1",
+      ]),
+    }
+
+    expect run_command("lift ship - 020002", input: voyage)
+      == CommandResult { stdout: lines(["020384", "010482", "020382", "020006", "020004"]) }
+  })
+}
+
+test "a long box has no place over uneven stacks, and the plan goes on" with scenarios {
+  with_feeder(() => {
+    expect run_command("discharge ship - NLRTM", input: left_uneven) == CommandResult {
+      exit_code: 1,
+      stdout: lines([
+        "set aside 020186",
+        "set aside 020184",
+        "set aside 020284",
+        "discharge 010182",
+        "discharge 010282",
+        "discharge 030282",
+        "no place for 020184",
+        "put back 020284 at 020282",
+        "no place for 020186",
+        "total: discharge 3, set aside 3, open 0",
+      ]),
+      stderr: "slots: no place for 020184\n",
+    }
+  })
+}
+
+test "discharge names covers as the profile does, and warns of the first uncovered box"
+    with scenarios {
+  with_tool(() => {
+    scenarios.write_file(
+      "covered",
+      """
+        hold bays 01-07 rows 01-04 tiers 02-04
+        deck bays 01-07 rows 01-04 tiers 82-84
+        cover  bays 01-03   from row 03 to row 01 # starboard
+        cover bays 01-03 from row 04 to row 02
+        """,
+    )
+    input = "010402:NLRTM 030102:NLRTM 020382:DEHAM 070102:NLRTM 050102:NLRTM 070182:DEHAM"
+    expect run_command("discharge covered - NLRTM", input: input) == CommandResult {
+      exit_code: 1,
+      stdout: lines([
+        "set aside 020382",
+        "open cover bays 01-03 from row 03 to row 01",
+        "open cover bays 01-03 from row 04 to row 02",
+        "discharge 010402",
+        "discharge 030102",
+        "close cover bays 01-03 from row 03 to row 01",
+        "close cover bays 01-03 from row 04 to row 02",
+        "put back 020382 at 020382",
+        "discharge 050102",
+        "set aside 070182",
+        "discharge 070102",
+        "put back 070182 at 070182",
+        "total: discharge 4, set aside 2, open 2",
+      ]),
+      stderr: no_cover_warning("050102"),
+    }
+  })
+}
+
+test "each line for a one-row cover is a cover of its own" with scenarios {
+  cover = "cover bays 01 from row 01 to row 01"
+  with_tool(() => {
+    scenarios.write_file("covered", "{profile}\n{cover}\n{cover}")
+    expect run_command("discharge covered - NLRTM", input: "010002:NLRTM") == CommandResult {
+      stdout: "open {cover}\nopen {cover}\ndischarge 010002\nclose {cover}\nclose {cover}\n"
+        + "total: discharge 1, set aside 0, open 2\n",
+    }
+  })
+}
+
+test "a call warns of an uncovered box before one that has no place" with scenarios {
+  command = "discharge"
+  with_tool(() => {
+    scenarios.write_file("covered", "{profile}\n{fore_cover}")
+    run = run_command("{command} covered - NLRTM", input: "050002:NLRTM 070002 060004:DEHAM")
+    expect run.exit_code == 1
+    expect run.stderr == no_cover_warning("060004") + "slots: no place for 060004\n"
+  })
+}
+
+test "a port that's badly formed, or that no box has, is refused before any problem"
+    with scenarios {
+  command = "discharge"
+  input = each("020182:NLRTM 020184", "020184:NLRTM", "")
+  with_feeder(() => {
+    expect run_command("{command} ship - NLRMT", input: input)
+      == CommandResult { exit_code: 2, stderr: "slots: no box is for NLRMT\n" }
+    expect run_command("{command} ship - nlrtm", input: input) == CommandResult {
+      exit_code: 2,
+      stderr: "slots: expected a port like NLRTM, not \"nlrtm\"\n",
+    }
+  })
+}
+
+test "a stow with problems gets no plan, for either port of a repeated code" with scenarios {
+  command = "discharge"
+  name = each("NLRTM", "DEHAM")
+  input = each("020182:NLRTM 020182:DEHAM 060284:DEHAM", "020182:NLRTM 020182:DEHAM 060284")
+  with_feeder(() => {
+    expect run_command("{command} ship - {name}", input: input)
+      == CommandResult { exit_code: 1, stderr: "slots: check finds 2 problems\n" }
+  })
+}
+
 fn Sample.codes(self, boxes: [Box]) -> List<Text> { boxes.map(box => @design.code(box)) }
 
 fn as_output(texts: [Text]) -> Text { texts.map(text => "{text}\n").join("") }

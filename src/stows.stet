@@ -65,6 +65,13 @@ pub fn Stow.ports_of(self, code: Code) -> [Port] {
 
 pub fn Stow.is_for(self, code: Code, port: Port) -> Bool { @ports_of(code).has(port) }
 
+pub fn Stow.boxes_for(self, port: Port) -> List<Code> {
+  claim every code: Code { result.has(code) == @is_for(code, port) }
+  claim result.all_distinct(code => code)
+
+  @ports.keys().filter(code => @is_for(code, port))
+}
+
 // Returns the boxes in `row` and `tier` that share a short bay with `code`, from the bow aft.
 pub fn Stow.abreast(self, code: Code, row: TwoDigits, tier: TwoDigits) -> List<Code> {
   claim every other: Code {

@@ -1,7 +1,9 @@
-// Puts places and problems into words.
+// Puts places, problems and plans into words.
+import ./calls { Call, Step }
 import ./codes { Code, End }
 import ./problems { Gap, Overlap }
 import ./rows { Side }
+import ./ships { Ship }
 import ./stows { Stow }
 
 pub fn describe(stow: Stow, code: Code) -> Text {
@@ -73,6 +75,13 @@ pub fn problem_lines(stow: Stow) -> List<Text> {
     + unsupported.map(code => unsupported_line(stow, code))
 }
 
+pub fn problems_found(count: Int) -> Text { "check finds {count.with_noun("problem", "problems")}" }
+
+// A warning that a list may leave out boxes that are in the way.
+pub fn doubt(reason: Str) -> Text { "don't rely on this list: {reason}" }
+
+pub fn no_cover_warning(code: Code) -> Text { doubt("no cover is over {code}") }
+
 fn overlap_line(overlap: Overlap) -> Text {
   bay = overlap.fore.aft_bay()
   "overlap: {overlap.fore} and {overlap.aft} both take up bay {bay.zero_pad(2)}"
@@ -94,6 +103,29 @@ fn gap_words(code: Code, end: End, gap: Gap) -> Text {
     :nothing_below => "nothing under its {end.name} end in bay {code.bay_at(end).zero_pad(2)}"
     :middle_of(below) => "its {end.name} end on the middle of {below}"
   }
+}
+
+// Returns a line for each step, and then the totals.
+pub fn plan_lines(call: Call) -> List<Text> {
+  call.steps.map(step => step_line(call.arrival.ship, step)) + [total_line(call.steps)]
+}
+
+fn step_line(ship: Ship, step: Step) -> Text {
+  match step {
+    :discharge(box) => "discharge {box}"
+    :set_aside(box) => "set aside {box}"
+    :open(cover) => "open {ship.covers[cover].name}"
+    :put_back(box, place) => "put back {box} at {place}"
+    :no_place(box) => "no place for {box}"
+    :close(cover) => "close {ship.covers[cover].name}"
+  }
+}
+
+fn total_line(steps: [Step]) -> Text {
+  discharged = steps.count(step => step is :discharge(_))
+  set_aside = steps.count(step => step is :set_aside(_))
+  opened = steps.count(step => step is :open(_))
+  "total: discharge {discharged}, set aside {set_aside}, open {opened}"
 }
 
 fn ordinal(number: Int) -> Text { "{number}{ordinal_suffix(number / 10 % 10, number % 10)}" }
