@@ -23,6 +23,8 @@ type Command =
   | lift(ship: cli.File, positions: cli.FileOrDash, code: Text)
   // plan the call at a port, step by step
   | discharge(ship: cli.File, positions: cli.FileOrDash, port: Text)
+  // list the positions after that call
+  | sail(ship: cli.File, positions: cli.FileOrDash, port: Text)
 
 Command is cli.Cli
 
@@ -176,6 +178,12 @@ fn discharge(call: Call) -> u8 {
   exit_ok
 }
 
+fn sail(call: Call) -> u8 {
+  print_lines(wording.sailing_lines(call))
+  warn_about(call)
+  exit_ok
+}
+
 fn run() -> u8 {
   command = cli.read<Command>("slots", prints_help: false) catch e {
     if e.reason != :help { return cli.report(e) }
@@ -193,6 +201,10 @@ fn run() -> u8 {
     :discharge(ship, positions, name) => {
       port = parse_port(name)
       discharge(plan_call(load(ship, positions), port))
+    }
+    :sail(ship, positions, name) => {
+      port = parse_port(name)
+      sail(plan_call(load(ship, positions), port))
     }
   }
 }

@@ -529,8 +529,52 @@ test "each line for a one-row cover is a cover of its own" with scenarios {
   })
 }
 
+test "sail lists the positions after the call, ready for the next port" with scenarios {
+  with_feeder(() => {
+    sailed = run_command("sail ship - NLRTM", input: voyage)
+    expect sailed == CommandResult {
+      stdout: lines([
+        "010482", "020002:DEHAM", "020382:BEANR", "020582:DEHAM", "060002:DEHAM", "060182:DEHAM",
+      ]),
+    }
+
+    expect run_command("sail ship - DEHAM", input: sailed.stdout)
+      == CommandResult { stdout: "010482\n020382:BEANR\n" }
+    expect run_command("sail ship - BEANR", input: "020382:BEANR") == CommandResult {}
+  })
+}
+
+test "sail ends with the boxes that have no place, so its list is refused" with scenarios {
+  with_feeder(() => {
+    sailed = run_command("sail ship - NLRTM", input: left_uneven)
+    expect sailed == CommandResult {
+      exit_code: 1,
+      stdout: lines([
+        "020282:US2AB",
+        "030182:DEHAM",
+        "no place for 020184:DEHAM",
+        "no place for 020186",
+      ]),
+      stderr: "slots: no place for 020184\n",
+    }
+
+    expect run_command("check ship -", input: sailed.stdout).exit_code == 2
+  })
+}
+
+test "a call refuses a bad file as check does" with scenarios {
+  command = each("discharge", "sail")
+  files = each("ship -", "ship x", "x -")
+  input = "020182:NLRTM 040182:NLRTM"
+  with_feeder(() => {
+    refused = run_command("{command} {files} NLRTM", input: input)
+    expect refused.exit_code == 2
+    expect refused == run_command("check {files}", input: input)
+  })
+}
+
 test "a call warns of an uncovered box before one that has no place" with scenarios {
-  command = "discharge"
+  command = each("discharge", "sail")
   with_tool(() => {
     scenarios.write_file("covered", "{profile}\n{fore_cover}")
     run = run_command("{command} covered - NLRTM", input: "050002:NLRTM 070002 060004:DEHAM")
@@ -541,7 +585,7 @@ test "a call warns of an uncovered box before one that has no place" with scenar
 
 test "a port that's badly formed, or that no box has, is refused before any problem"
     with scenarios {
-  command = "discharge"
+  command = each("discharge", "sail")
   input = each("020182:NLRTM 020184", "020184:NLRTM", "")
   with_feeder(() => {
     expect run_command("{command} ship - NLRMT", input: input)
@@ -554,7 +598,7 @@ test "a port that's badly formed, or that no box has, is refused before any prob
 }
 
 test "a stow with problems gets no plan, for either port of a repeated code" with scenarios {
-  command = "discharge"
+  command = each("discharge", "sail")
   name = each("NLRTM", "DEHAM")
   input = each("020182:NLRTM 020182:DEHAM 060284:DEHAM", "020182:NLRTM 020182:DEHAM 060284")
   with_feeder(() => {

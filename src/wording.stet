@@ -128,6 +128,17 @@ fn total_line(steps: [Step]) -> Text {
   "total: discharge {discharged}, set aside {set_aside}, open {opened}"
 }
 
+// Returns the positions after a call. A line for a box with no place gets the whole list refused.
+pub fn sailing_lines(call: Call) -> List<Text> {
+  on_board = call.stow.counts.keys().sorted_by(code => (code.bay, code.row, code.tier))
+  on_board.map(code => with_port(call.stow, code))
+    + call.without_place().map(box => "no place for {with_port(call.arrival, box)}")
+}
+
+fn with_port(stow: Stow, code: Code) -> Text {
+  if stow.ports_of(code).first() is some(port) { "{code}:{port}" } else { "{code}" }
+}
+
 fn ordinal(number: Int) -> Text { "{number}{ordinal_suffix(number / 10 % 10, number % 10)}" }
 
 table ordinal_suffix(tens: Int, ones: Int) -> Str {

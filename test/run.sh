@@ -31,6 +31,13 @@ if [ -w /dev/full ]; then
   echo '020182 020184' > positions
   expect_exit 3 sh -c '"$PROGRAM" lift ship positions 020182 > /dev/full'
   expect_text err 'the output is incomplete'
+
+  # That outranks a warning, as here of a box with no place.
+  echo '010182:NLRTM 030182 020184' > positions
+  for command in discharge sail; do
+    expect_exit 3 sh -c '"$PROGRAM" $1 ship positions NLRTM > /dev/full' sh "$command"
+    expect_text err 'the output is incomplete'
+  done
 fi
 
 expect_exit 0 "$PROGRAM" --help
