@@ -1,7 +1,8 @@
 // These tests run the real main on a simulated machine.
 import unicode
 import server/scenarios { CommandResult, run_command, start_command }
-import ./model { Box }
+import ./call_model { Cargo }
+import ./model { Box, Design }
 import ./samples { Sample, fixed_seeds }
 
 // The hold has a center row and the deck has none, so their rows are half a box apart.
@@ -729,4 +730,49 @@ test "the fixed seeds have sound stows, and stows with just one problem" {
   counts = List.filled_by(fixed_seeds, seed => samples.draw(seed).problem_lines().size)
   expect counts.count(count => count == 0) >= 3
   expect counts.count(count => count == 1) >= 3
+}
+
+// Returns the cargo that sails.
+fn compare_call(design: Design, arrival: Cargo, port: Str) -> Cargo {
+  outcome = call_model.call(design, arrival, port)
+  var stderr = ""
+  if not design.covers.is_empty()
+      and outcome.taken_off.first_where(box => design.is_uncovered(box)) is some(box) {
+    stderr.add(no_cover_warning(design.code(box)))
+  }
+
+  if outcome.without_place.first() is some(box) {
+    stderr.add("slots: no place for {design.code(box)}\n")
+  }
+
+  warned = CommandResult { exit_code: if stderr.is_empty() { 0 } else { 1 }, stderr }
+
+  input = as_output(arrival.map((box, _) => call_model.listing(design, arrival, box)))
+  expect run_command("discharge ship - {port}", input: input)
+    == CommandResult { ..warned, stdout: as_output(outcome.steps) }
+
+  sailing = outcome.cargo.map((box, _) => call_model.listing(design, outcome.cargo, box)).sorted()
+    + outcome.without_place.map(box => "no place for {call_model.listing(design, arrival, box)}")
+  expect run_command("sail ship - {port}", input: input)
+    == CommandResult { ..warned, stdout: as_output(sailing) }
+  outcome.cargo
+}
+
+fn compare_voyage(seed: Int) {
+  (design, loaded) = samples.draw_voyage(seed)
+  with_tool(() => {
+    scenarios.write_file("ship", design.profile_lines().join("\n"))
+    var cargo = copy loaded
+    for port in samples.ports_of_call {
+      if cargo.values().has(port) { cargo = compare_call(design, cargo, port) }
+    }
+  })
+}
+
+test "each call of a voyage agrees with the model, on the fixed seeds" with scenarios {
+  compare_voyage(each(0..fixed_seeds))
+}
+
+test "each call of a voyage agrees with the model, on generated seeds" (seed: Int) with scenarios {
+  compare_voyage(seed)
 }

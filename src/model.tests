@@ -35,6 +35,10 @@ fn range_word(numbers: [Int]) -> Text {
   "{numbers[0].zero_pad(2)}-{numbers[numbers.size - 1].zero_pad(2)}"
 }
 
+pub fn Cover.line(self) -> Text {
+  "cover bays {range_word(@bays)} from row {@from_row.zero_pad(2)} to row {@to_row.zero_pad(2)}"
+}
+
 pub fn Design.profile_lines(self) -> List<Text> {
   var lines = List<Text>()
   for given in @stacks {
@@ -44,10 +48,7 @@ pub fn Design.profile_lines(self) -> List<Text> {
   }
 
   for bay in @bulkheads { lines.push("bulkhead bay {bay.zero_pad(2)}") }
-  for cover in @covers {
-    rows = "from row {cover.from_row.zero_pad(2)} to row {cover.to_row.zero_pad(2)}"
-    lines.push("cover bays {range_word(cover.bays)} {rows}")
-  }
+  for cover in @covers { lines.push(cover.line()) }
 
   lines
 }

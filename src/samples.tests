@@ -1,6 +1,7 @@
 // Draws the model's ships and stows from a seed. A box is drawn to suit the ship and the boxes
 // before it, since boxes that were generated one by one would seldom fit, or make a sound stow.
 import random { Rng }
+import ./call_model { Cargo }
 import ./model { Box, Cover, Design, Stacks, deck_layer, layer_count }
 
 // Every run tries the seeds below this one, as well as generated ones.
@@ -91,16 +92,28 @@ pub fn all_places() -> List<Box> {
   places
 }
 
-// Loads a sound stow from the bottom up, and then makes no mistake in it, or one, or many.
-fn draw_boxes(edit rng: Rng, design: Design) -> List<Box> {
-  var places = all_places().filter(box => design.has_room_for(box)), boxes = List<Box>()
+fn draw_places(edit rng: Rng, design: Design) -> List<Box> {
+  var places = all_places().filter(box => design.has_room_for(box))
   rng.shuffle(edit places)
+  places
+}
+
+// Loads a sound stow from the bottom up.
+fn draw_sound_boxes(edit rng: Rng, design: Design, places: [Box]) -> List<Box> {
+  var boxes = List<Box>()
   fullness = 1 + rng.below(4)
   for box in places.sorted_by(box => box.layer) {
     if rng.below(4) >= fullness or not design.is_supported(boxes, box) { continue }
     if not boxes.any(other => design.would_hit(box, other, 0)) { boxes.push(box) }
   }
 
+  boxes
+}
+
+// Makes no mistake in a sound stow, or one, or many.
+fn draw_boxes(edit rng: Rng, design: Design) -> List<Box> {
+  places = draw_places(edit rng, design)
+  var boxes = draw_sound_boxes(edit rng, design, places)
   for _ in 0..[0, 1, 15][rng.below(3)] {
     if rng.below(3) == 0 and not boxes.is_empty() {
       boxes.remove(rng.below(boxes.size))
@@ -111,6 +124,27 @@ fn draw_boxes(edit rng: Rng, design: Design) -> List<Box> {
 
   rng.shuffle(edit boxes)
   boxes
+}
+
+pub const ports_of_call = ["NLRTM", "DEHAM"]
+
+// Draws a sound stow, with a few boxes for the first port or many, and some for no port.
+pub fn draw_voyage(seed: Int) -> (Design, Cargo) {
+  var rng = random.new(u64.wrap(seed))
+  design = draw_design(edit rng)
+  places = draw_places(edit rng, design)
+  var boxes = draw_sound_boxes(edit rng, design, places), cargo = Cargo()
+  rng.shuffle(edit boxes)
+  odds = 2 + rng.below(12)
+  for box in boxes {
+    cargo[box] = if rng.below(odds) == 0 {
+      ports_of_call[0]
+    } else {
+      [ports_of_call[1], ""][rng.below(2)]
+    }
+  }
+
+  (design, cargo)
 }
 
 type HardCase =
@@ -156,4 +190,30 @@ test "the fixed seeds meet each hard case several times" {
     case => drawn.count(sample => sample.listed.any(box => sample.meets(case, box))) < 3
   )
   expect rare == []
+}
+
+test "the fixed voyages meet each hard case of a call several times" {
+  var met = Map<Text, Int>()
+  for seed in 0..fixed_seeds {
+    (design, cargo) = draw_voyage(seed)
+    outcome = call_model.call(design, cargo, ports_of_call[0])
+    verbs = outcome.steps.map(step => "{step.cut(' ').0}")
+    is_uncovered =
+      not design.covers.is_empty() and outcome.taken_off.any(box => design.is_uncovered(box))
+    for (case, is_met) in [
+      ("no place in the hold", outcome.without_place.any(box => box.layer < deck_layer)),
+      ("no place on deck", outcome.without_place.any(box => box.layer >= deck_layer)),
+      ("both warnings", is_uncovered and not outcome.without_place.is_empty()),
+      ("two covers open at once", verbs.join(" ").contains("open open")),
+      ("covers in two sections", verbs.find("close") is some(at) and verbs[at..].has("open")),
+      (
+        "put back lower",
+        outcome.steps.any(step => step.words().list() is ["put", _, a, _, b] and a != b),
+      ),
+    ] {
+      met.get_or_insert(case, 0) += if is_met { 1 } else { 0 }
+    }
+  }
+
+  expect met.filter((_, count) => count < 3) == Map<Text, Int>()
 }
