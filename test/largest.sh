@@ -64,3 +64,15 @@ awk 'BEGIN {
         printf "cover bays %02d-%02d from row %02d to row %02d\n", fore, aft, row, row
 }' >> narrow
 expect_lines 0 $((23 + 50 * 25)) lift narrow full 999902
+
+# Port calls that move every box. The first discharges them all.
+sed 's/$/:NLRTM/' full > all
+expect_lines 0 $((245000 + 2 * 4950 + 1)) discharge divided all NLRTM
+expect_lines 0 0 sail narrow all NLRTM
+
+# The second discharges the lowest tier of the hold, and sets all the rest aside.
+sed 's/02$/02:NLRTM/; /:/!s/$/:DEHAM/' full > lowest
+expect_lines 1 $((5000 + 2 * 240000 + 2 + 1)) discharge ship lowest NLRTM
+expect_lines 0 $((5000 + 2 * 240000 + 2 * 127500 + 1)) discharge narrow lowest NLRTM
+expect_lines 0 240000 sail divided lowest NLRTM
+grep -v '48$' full | sed 's/$/:DEHAM/' | cmp - out
