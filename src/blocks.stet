@@ -63,6 +63,12 @@ fn Strips.add(edit self, block: Block) {
   claim every other: Block { @has(other) == (other == block or (old self).has(other)) }
 
   for strip in block.port_edge..block.starboard_edge {
+    invariant every at: Int, other: Block {
+      lying_in(@blocks, at).has(other)
+        == (lying_in(old @blocks, at).has(other)
+          or (other == block and block.port_edge <= at < strip))
+    }
+
     @blocks.get_or_insert(strip, []).push(block)
   }
 }

@@ -66,8 +66,11 @@ pub spec fn is_held_up(stow: Stow, code: Code, end: End) -> Bool {
   }
 }
 
+// A box on board is known to fit, which is quicker to test.
+fn is_a_place(stow: Stow, code: Code) -> Bool { stow.has(code) or stow.ship.misfit(code) is none }
+
 pub fn gap_under(stow: Stow, code: Code, end: End) -> Gap? {
-  proved require stow.ship.fits(code)
+  require is_a_place(stow, code)
   claim (result is none) == is_held_up(stow, code, end)
 
   bay = code.bay_at(end)
@@ -81,6 +84,13 @@ pub fn gap_under(stow: Stow, code: Code, end: End) -> Gap? {
   :middle_of(long)
 }
 
+pub fn is_supported(stow: Stow, code: Code) -> Bool {
+  require is_a_place(stow, code)
+  claim result == (is_held_up(stow, code, :fore) and is_held_up(stow, code, :aft))
+
+  gap_under(stow, code, :fore) is none and gap_under(stow, code, :aft) is none
+}
+
 pub fn unsupported(stow: Stow) -> List<Code> {
   claim every code: Code {
     result.has(code)
@@ -89,9 +99,7 @@ pub fn unsupported(stow: Stow) -> List<Code> {
 
   claim result.all_distinct(code => code)
 
-  stow.counts.keys().filter(code => {
-    gap_under(stow, code, :fore) is not none or gap_under(stow, code, :aft) is not none
-  })
+  stow.counts.keys().filter(code => not is_supported(stow, code))
 }
 
 pub spec fn collide(a: Code, b: Code) -> Bool {

@@ -1,5 +1,5 @@
 // Where a box that was set aside goes back.
-import ./codes { Code, End, share_a_bay }
+import ./codes { Code, share_a_bay }
 import ./problems { is_held_up }
 import ./stows { Stow }
 
@@ -13,7 +13,7 @@ pub fn place_for(stow: Stow, code: Code) -> Code? {
   }
 
   place = try lowest_free(stow, code)
-  if End.all.all(end => problems.gap_under(stow, place, end) is none) { place } else { none }
+  if problems.is_supported(stow, place) { place } else { none }
 }
 
 fn lowest_free(stow: Stow, code: Code) -> Code? {
@@ -21,6 +21,10 @@ fn lowest_free(stow: Stow, code: Code) -> Code? {
 
   level = stow.ship.level_of(code.tier)
   for tier in 0..100 by codes.tier_step {
+    invariant every other: Code {
+      if is_free_for(stow, code, other) { tier <= other.tier }
+    }
+
     place = Code { ..code, tier }
     if stow.ship.level_of(tier) == level
         and stow.abreast(place, place.row, tier).is_empty()

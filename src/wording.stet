@@ -88,8 +88,6 @@ fn overlap_line(overlap: Overlap) -> Text {
 }
 
 fn unsupported_line(stow: Stow, code: Code) -> Text {
-  proved require stow.has(code)
-
   if End.all.all(end => problems.gap_under(stow, code, end) == :nothing_below) {
     return "unsupported: {code} has nothing under it"
   }
