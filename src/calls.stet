@@ -1,6 +1,8 @@
-// A call at one port: the steps that have been taken, and the stow that they leave.
+// A call at one port: the steps that have been taken, and the stow that they leave. Only the
+// methods here add a step, and each makes its caller prove that the step can be done.
 import ./codes { Code }
 import ./ports { Port }
+import ./problems { is_sound }
 import ./restows
 import ./stows { Stow }
 
@@ -19,33 +21,214 @@ pub type Call {
   pub readonly stow: Stow,
   pub readonly steps: List<Step> = [],
 }
+  // The stow never has an overlap or an unsupported box, and no box stands on an open cover.
+  claim is_sound(@arrival) and identical(@stow.ship, @arrival.ship)
+  claim is_sound(@stow)
+  claim every code: Code, cover: Size {
+    if @stow.has(code) and is_open_after(@steps, cover) {
+      not @arrival.ship.is_on_cover(code, cover)
+    }
+  }
 
-pub fn Call.new(arrival: Stow, port: Port) -> Call { Call { port, arrival, stow: arrival } }
+  // The stow has the boxes that the steps leave on board and no others, each once and with its
+  // port.
+  claim every box: Code {
+    if place_after(@arrival, @steps, box) is some(place) {
+      @stow.has(place) and place.bay == box.bay and @stow.ports_of(place) == @arrival.ports_of(box)
+    }
+  }
 
-pub fn Call.take_off(edit self, box: Code) {
-  @stow.remove(box)
-  @steps.push(if @arrival.is_for(box, @port) { :discharge(box) } else { :set_aside(box) })
+  claim every code, _ in @stow.counts {
+    any box: Code { place_after(@arrival, @steps, box) == code }
+  }
+  claim every a: Code, b: Code {
+    if place_after(@arrival, @steps, a) is some(place)
+        and place_after(@arrival, @steps, b) == place {
+      a == b
+    }
+  }
+
+  // A box that comes off is discharged if it's for this port, and only then.
+  claim every box: Code {
+    fate = fate_after(@steps, box)
+    fate == :untouched
+      or (@arrival.has(box) and (fate == :discharged) == @arrival.is_for(box, @port))
+  }
+
+  // No step for a box is given twice.
+  claim every box: Code {
+    fate = fate_after(@steps, box)
+    @steps.count_of(:discharge(box)) == (if fate == :discharged { 1 } else { 0 })
+      and @steps.count_of(:set_aside(box)) == (if fate is :untouched | :discharged { 0 } else { 1 })
+      and @steps.count_of(:no_place(box)) == if fate == :no_place { 1 } else { 0 }
+  }
+
+// What the latest step for a box did with it.
+pub type Fate = untouched | discharged | set_aside | put_back(Code) | no_place
+
+spec fn fate_after(steps: [Step], box: Code) -> Fate {
+  last = steps.last() else return :untouched
+  match last {
+    :discharge(code) if code == box => :discharged
+    :set_aside(code) if code == box => :set_aside
+    :put_back(code, place) if code == box => :put_back(place)
+    :no_place(code) if code == box => :no_place
+    else => fate_after(steps[..steps.size - 1], box)
+  }
 }
 
-pub fn Call.open(edit self, cover: Size) { @steps.push(:open(cover)) }
+// Where the box that arrived at `box` is, if it's on board.
+spec fn place_after(arrival: Stow, steps: [Step], box: Code) -> Code? {
+  match fate_after(steps, box) {
+    :untouched if arrival.has(box) => box
+    :put_back(place) => place
+    else => none
+  }
+}
 
-pub fn Call.close(edit self, cover: Size) { @steps.push(:close(cover)) }
+spec fn is_open_after(steps: [Step], cover: Size) -> Bool {
+  last = steps.last() else return false
+  last == :open(cover) or (last != :close(cover) and is_open_after(steps[..steps.size - 1], cover))
+}
+
+pub spec fn Call.fate_of(self, box: Code) -> Fate { fate_after(@steps, box) }
+pub spec fn Call.place_of(self, box: Code) -> Code? { place_after(@arrival, @steps, box) }
+pub spec fn Call.is_open(self, cover: Size) -> Bool { is_open_after(@steps, cover) }
+
+// Whether no box and no closed cover is over a place, and no open cover is under it.
+pub spec fn Call.can_reach(self, place: Code) -> Bool {
+  (every upper, _ in @stow.counts { not @arrival.ship.is_over(upper, place) })
+    and every cover: Size {
+      if @arrival.ship.is_under_cover(place, cover) { @is_open(cover) }
+    }
+    and every cover: Size {
+      if @arrival.ship.is_on_cover(place, cover) { not @is_open(cover) }
+    }
+}
+
+pub spec fn Call.follows(self, earlier: Call) -> Bool {
+  identical(@arrival, earlier.arrival) and @port == earlier.port
+}
+
+pub fn Call.new(arrival: Stow, port: Port) -> Call {
+  proved require is_sound(arrival)
+
+  prove every code, _ in arrival.counts { place_after(arrival, [], code) == code }
+  Call { port, arrival, stow: arrival }
+}
+
+pub fn Call.take_off(edit self, box: Code) {
+  proved require @arrival.has(box) and @fate_of(box) == :untouched and @can_reach(box)
+  claim @follows(old self)
+  claim @fate_of(box) is :discharged | :set_aside
+  claim every other: Code { other == box or @fate_of(other) == (old self).fate_of(other) }
+  claim every code: Code { @stow.has(code) == (code != box and (old @stow).has(code)) }
+  claim every cover: Size { @is_open(cover) == (old self).is_open(cover) }
+
+  @stow.remove(box)
+  proof problems.a_free_box_holds_nothing_up(old @stow, @stow, box)
+  @steps.push(if @arrival.is_for(box, @port) { :discharge(box) } else { :set_aside(box) })
+  prove every other: Code {
+    other == box or fate_after(@steps, other) == fate_after(old @steps, other)
+  }
+
+  prove every cover: Size {
+    is_open_after(@steps, cover) == is_open_after(old @steps, cover)
+  }
+}
+
+pub fn Call.open(edit self, cover: Size) {
+  proved require cover < @arrival.ship.covers.size and not @is_open(cover)
+  proved require every code, _ in @stow.counts { not @arrival.ship.is_on_cover(code, cover) }
+  claim @follows(old self) and identical(@stow, old @stow)
+  claim every other: Size {
+    @is_open(other) == (other == cover or (old self).is_open(other))
+  }
+
+  claim every box: Code { @fate_of(box) == (old self).fate_of(box) }
+
+  @steps.push(:open(cover))
+  prove every other: Code { fate_after(@steps, other) == fate_after(old @steps, other) }
+}
+
+pub fn Call.close(edit self, cover: Size) {
+  proved require @is_open(cover)
+  claim @follows(old self) and identical(@stow, old @stow)
+  claim every other: Size {
+    @is_open(other) == (other != cover and (old self).is_open(other))
+  }
+
+  claim every box: Code { @fate_of(box) == (old self).fate_of(box) }
+
+  @steps.push(:close(cover))
+  prove every other: Code { fate_after(@steps, other) == fate_after(old @steps, other) }
+}
 
 pub fn Call.put_back(edit self, box: Code) {
+  proved require @fate_of(box) == :set_aside
+  proved require every place: Code {
+    if restows.is_free_for(@stow, box, place) { @can_reach(place) }
+  }
+
+  claim @follows(old self)
+  claim @fate_of(box)
+    == if restows.place_for(old @stow, box) is some(place) { :put_back(place) } else { :no_place }
+  claim every other: Code { other == box or @fate_of(other) == (old self).fate_of(other) }
+  claim every code: Code {
+    if @stow.has(code) {
+      (old @stow).has(code) or restows.is_free_for(old @stow, box, code)
+    }
+  }
+
+  claim every cover: Size { @is_open(cover) == (old self).is_open(cover) }
+
   place = restows.place_for(@stow, box) else {
     @steps.push(:no_place(box))
+    prove every other: Code {
+      other == box or fate_after(@steps, other) == fate_after(old @steps, other)
+    }
+
+    prove every cover: Size {
+      is_open_after(@steps, cover) == is_open_after(old @steps, cover)
+    }
+
     return
   }
 
+  prove restows.is_free_for(@stow, box, place) and not @stow.has(place)
   @stow.add(place, @arrival.ports_of(box).first()) catch _ { panic("a free place is on the ship") }
+  proof restows.a_restow_keeps_the_stow_sound(old @stow, @stow, box, place)
+  prove @stow.ports_of(place) == @arrival.ports_of(box)
   @steps.push(:put_back(box, place))
+  prove every other: Code {
+    other == box or fate_after(@steps, other) == fate_after(old @steps, other)
+  }
+
+  prove every cover: Size {
+    is_open_after(@steps, cover) == is_open_after(old @steps, cover)
+  }
+
+  prove place_after(@arrival, @steps, box) == place
+  prove every other: Code {
+    other == box or place_after(@arrival, @steps, other) == place_after(@arrival, old @steps, other)
+  }
+
+  prove every code, _ in old @stow.counts {
+    any other: Code { place_after(@arrival, @steps, other) == code }
+  }
+
+  prove every code, _ in @stow.counts { code == place or (old @stow).has(code) }
 }
 
 // Returns the boxes that were discharged or set aside, in the order of their steps.
 pub fn Call.taken_off(self) -> List<Code> {
+  claim every box: Code { result.has(box) == (@fate_of(box) != :untouched) }
+
   @steps.filter_map(step => if step is :discharge(box) | :set_aside(box) { box } else { none })
 }
 
 pub fn Call.without_place(self) -> List<Code> {
+  claim every box: Code { result.has(box) == (@fate_of(box) == :no_place) }
+
   @steps.filter_map(step => if step is :no_place(box) { box } else { none })
 }

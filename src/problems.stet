@@ -1,5 +1,6 @@
 // What can be wrong with a stow. Each kind is found in the order that the boxes were listed.
 import ./codes { Code, End, share_a_bay, tier_step }
+import ./ships { Ship }
 import ./stows { Stow }
 
 // Two boxes that need the same space. `fore` has the lower bay number.
@@ -113,5 +114,32 @@ pub spec fn is_sound(stow: Stow) -> Bool {
       and is_held_up(stow, code, :fore)
       and is_held_up(stow, code, :aft)
       and every other, _ in stow.counts { not collide(code, other) }
+  }
+}
+
+pub proof fn a_free_box_holds_nothing_up(before: Stow, after: Stow, box: Code) {
+  require is_sound(before), before.has(box), identical(after.ship, before.ship)
+  require every upper, _ in before.counts { not before.ship.is_over(upper, box) }
+  require not after.has(box)
+  require every other: Code {
+    other == box or after.counts.get(other) == before.counts.get(other)
+  }
+
+  claim is_sound(after)
+
+  prove every code: Code, end: End {
+    if after.has(code) { is_held_up(after, code, end) }
+  } by {
+    prove before.has(code) and is_held_up(before, code, end) and not before.ship.is_over(code, box)
+    a_box_is_over_what_holds_it(before.ship, code, box, end)
+  }
+}
+
+proof fn a_box_is_over_what_holds_it(ship: Ship, code: Code, below: Code, end: End) {
+  require ship.fits(code), ship.fits(below)
+  claim if below.row == code.row
+      and below.tier == code.tier - 2
+      and below.bay_at(end) == code.bay_at(end) {
+    ship.is_bottom_slot(code.bay_at(end), code.row, code.tier) or ship.is_over(code, below)
   }
 }

@@ -1,6 +1,6 @@
 // Where a box that was set aside goes back.
-import ./codes { Code, share_a_bay }
-import ./problems { is_held_up }
+import ./codes { Code, End, share_a_bay }
+import ./problems { is_held_up, is_sound }
 import ./stows { Stow }
 
 // Returns the new position of the box that was at `code`, or none if it has to stay on the quay.
@@ -50,5 +50,20 @@ pub spec fn is_free_for(stow: Stow, code: Code, place: Code) -> Bool {
 pub spec fn is_lowest_free(stow: Stow, code: Code, place: Code) -> Bool {
   is_free_for(stow, code, place) and every other: Code {
     if is_free_for(stow, code, other) { place.tier <= other.tier }
+  }
+}
+
+pub proof fn a_restow_keeps_the_stow_sound(before: Stow, after: Stow, code: Code, place: Code) {
+  require is_sound(before), identical(after.ship, before.ship), is_free_for(before, code, place)
+  require is_held_up(before, place, :fore), is_held_up(before, place, :aft)
+  require after.counts.get(place) == 1
+  require every other: Code {
+    other == place or after.counts.get(other) == before.counts.get(other)
+  }
+
+  claim is_sound(after)
+
+  prove every other: Code, end: End {
+    if is_held_up(before, other, end) { is_held_up(after, other, end) }
   }
 }

@@ -483,6 +483,19 @@ pub fn Ship.block_of(self, code: Code) -> Block {
   }
 }
 
+pub spec fn Ship.is_over(self, upper: Code, lower: Code) -> Bool {
+  @block_of(upper).is_above(@block_of(lower))
+}
+
+// These two take a cover's index.
+pub spec fn Ship.is_on_cover(self, code: Code, cover: Int) -> Bool {
+  0 <= cover < @covers.size and @block_of(code).is_above(@covers[cover].block)
+}
+
+pub spec fn Ship.is_under_cover(self, code: Code, cover: Int) -> Bool {
+  0 <= cover < @covers.size and @covers[cover].block.is_above(@block_of(code))
+}
+
 pub fn Ship.misfit(self, code: Code) -> Misfit? {
   claim (result is none) == @fits(code)
 
