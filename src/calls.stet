@@ -95,15 +95,26 @@ pub spec fn Call.fate_of(self, box: Code) -> Fate { fate_after(@steps, box) }
 pub spec fn Call.place_of(self, box: Code) -> Code? { place_after(@arrival, @steps, box) }
 pub spec fn Call.is_open(self, cover: Size) -> Bool { is_open_after(@steps, cover) }
 
-// Whether no box and no closed cover is over a place, and no open cover is under it.
+// Whether every cover that's over a place is open, and every cover that's under it is closed.
+pub spec fn Call.covers_allow(self, place: Code) -> Bool {
+  every cover: Size {
+    if @is_open(cover) {
+      not @arrival.ship.is_on_cover(place, cover)
+    } else {
+      not @arrival.ship.is_under_cover(place, cover)
+    }
+  }
+}
+
 pub spec fn Call.can_reach(self, place: Code) -> Bool {
-  (every upper, _ in @stow.counts { not @arrival.ship.is_over(upper, place) })
-    and every cover: Size {
-      if @arrival.ship.is_under_cover(place, cover) { @is_open(cover) }
-    }
-    and every cover: Size {
-      if @arrival.ship.is_on_cover(place, cover) { not @is_open(cover) }
-    }
+  @covers_allow(place)
+    and every upper, _ in @stow.counts { not @arrival.ship.is_over(upper, place) }
+}
+
+// Whether the ship has this cover, and no box is on it.
+pub spec fn Call.is_bare(self, cover: Size) -> Bool {
+  cover < @arrival.ship.covers.size
+    and every code, _ in @stow.counts { not @arrival.ship.is_on_cover(code, cover) }
 }
 
 pub spec fn Call.follows(self, earlier: Call) -> Bool {
@@ -138,8 +149,7 @@ pub fn Call.take_off(edit self, box: Code) {
 }
 
 pub fn Call.open(edit self, cover: Size) {
-  proved require cover < @arrival.ship.covers.size and not @is_open(cover)
-  proved require every code, _ in @stow.counts { not @arrival.ship.is_on_cover(code, cover) }
+  proved require not @is_open(cover) and @is_bare(cover)
   claim @follows(old self) and identical(@stow, old @stow)
   claim every other: Size {
     @is_open(other) == (other == cover or (old self).is_open(other))

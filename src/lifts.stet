@@ -135,7 +135,7 @@ spec fn is_in(ship: Ship, level: Level, code: Code) -> Bool {
 }
 
 // One box pins another down if it's over any part of it, or over a hatch cover that is.
-spec fn pins(ship: Ship, upper: Code, lower: Code) -> Bool {
+pub spec fn pins(ship: Ship, upper: Code, lower: Code) -> Bool {
   is_over = upper.tier > lower.tier
     and share_a_bay(upper, lower)
     and -2 < ship.offset(upper) - ship.offset(lower) < 2

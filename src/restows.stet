@@ -1,5 +1,5 @@
 // Where a box that was set aside goes back.
-import ./codes { Code, End, share_a_bay }
+import ./codes { Code, End, fills, share_a_bay }
 import ./problems { is_held_up, is_sound }
 import ./stows { Stow }
 
@@ -66,4 +66,52 @@ pub proof fn a_restow_keeps_the_stow_sound(before: Stow, after: Stow, code: Code
   prove every other: Code, end: End {
     if is_held_up(before, other, end) { is_held_up(after, other, end) }
   }
+}
+
+// A sound stack has no gaps. So whatever is over a free place is on deck, and the place in the
+// hold.
+pub proof fn only_the_deck_is_over_a_free_place(stow: Stow, code: Code, place: Code, upper: Code) {
+  require is_sound(stow),
+    is_free_for(stow, code, place),
+    stow.has(upper),
+    stow.ship.is_over(upper, place)
+  claim stow.ship.level_of(upper.tier) == :deck and stow.ship.level_of(code.tier) == :hold
+  claim stow.ship.is_over(upper, code)
+
+  ship = stow.ship
+  if ship.level_of(upper.tier) == ship.level_of(place.tier) {
+    bay = max(upper.fore_bay(), place.fore_bay())
+    prove fills(upper, bay) and fills(place, bay)
+    prove upper.row == place.row
+    is_filled_below(stow, upper, place, bay)
+  }
+}
+
+proof fn is_filled_below(stow: Stow, upper: Code, place: Code, bay: Int) {
+  require is_sound(stow), stow.has(upper), stow.ship.fits(place)
+  require fills(upper, bay), fills(place, bay), upper.row == place.row, place.tier <= upper.tier
+  require stow.ship.level_of(upper.tier) == stow.ship.level_of(place.tier)
+  decreases upper.tier
+  claim any other, _ in stow.counts {
+    other.row == place.row and other.tier == place.tier and fills(other, bay)
+  }
+
+  if upper.tier == place.tier { return }
+  end: End = if bay == upper.fore_bay() { :fore } else { :aft }
+  prove is_held_up(stow, upper, end) and not stow.ship.is_bottom_slot(bay, upper.row, upper.tier)
+  prove every below, _ in stow.counts {
+    if below.row == upper.row and below.tier == upper.tier - 2 and below.bay_at(end) == bay {
+      any other, _ in stow.counts {
+        other.row == place.row and other.tier == place.tier and fills(other, bay)
+      }
+    }
+  } by {
+    is_filled_below(stow, below, place, bay)
+  }
+}
+
+pub proof fn a_box_keeps_its_covers(stow: Stow, code: Code, place: Code, cover: Size) {
+  require stow.ship.fits(code), is_free_for(stow, code, place)
+  claim stow.ship.is_on_cover(place, cover) == stow.ship.is_on_cover(code, cover)
+  claim stow.ship.is_under_cover(place, cover) == stow.ship.is_under_cover(code, cover)
 }

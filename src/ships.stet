@@ -53,7 +53,9 @@ pub type Ship {
   }
 
   claim every cover in @covers {
-    cover.block.fore_bay % 2 == 1 and cover.block.fore_bay <= cover.block.aft_bay
+    cover.block.fore_bay % 2 == 1
+      and cover.block.aft_bay % 2 == 1
+      and cover.block.fore_bay <= cover.block.aft_bay <= 99
   }
 
   // Two covers share at most one row in a bay.
@@ -494,6 +496,12 @@ pub spec fn Ship.is_on_cover(self, code: Code, cover: Int) -> Bool {
 
 pub spec fn Ship.is_under_cover(self, code: Code, cover: Int) -> Bool {
   0 <= cover < @covers.size and @covers[cover].block.is_above(@block_of(code))
+}
+
+pub proof fn the_deck_is_on_the_covers(ship: Ship, code: Code, cover: Int) {
+  require ship.fits(code)
+  claim if ship.is_on_cover(code, cover) { ship.level_of(code.tier) == :deck }
+  claim if ship.is_under_cover(code, cover) { ship.level_of(code.tier) == :hold }
 }
 
 pub fn Ship.misfit(self, code: Code) -> Misfit? {
