@@ -152,6 +152,17 @@ fn lift(stow: Stow, wanted: Code) -> u8 {
 fn parse_port(name: Str) -> Port { Port.of(name) else fail refuse(ports.refusal(name)) }
 
 fn plan_call(stow: Stow, port: Port) -> Call {
+  claim if not any box: Code { stow.is_for(box, port) } {
+    fails Stop { exit_code: 2, .. }
+  } else if is_sound(stow) {
+    succeeds and identical(result.arrival, stow) and result.port == port
+  } else {
+    fails Stop { exit_code: 1, .. }
+  }
+
+  claim every plans.plan(_, _) returned call { succeeds and identical(result, call) }
+  claim if succeeds { plans.plan returned _ }
+
   if stow.boxes_for(port).is_empty() { fail refuse("no box is for {port}") }
 
   problem_count = wording.problem_lines(stow).size
@@ -162,7 +173,16 @@ fn plan_call(stow: Stow, port: Port) -> Call {
   plans.plan(stow, port)
 }
 
+spec fn needs_a_warning(call: Call) -> Bool {
+  any box: Code {
+    call.fate_of(box) == :no_place
+      or (call.fate_of(box) != :untouched and lifts.misses_a_cover(call.arrival.ship, [box]))
+  }
+}
+
 fn warn_about(call: Call) {
+  claim if needs_a_warning(call) { fails Stop { exit_code: 1, .. } } else { succeeds }
+
   var warnings = List<Text>()
   if lifts.first_uncovered(call.arrival.ship, call.taken_off()) is some(box) {
     warnings.push(wording.no_cover_warning(box))
@@ -173,12 +193,34 @@ fn warn_about(call: Call) {
 }
 
 fn discharge(call: Call) -> u8 {
+  claim if print_lines failed _ {
+    fails Stop { exit_code: 3, .. }
+  } else {
+    io.printed() == listing(wording.plan_lines(call))
+      and if needs_a_warning(call) {
+        fails Stop { exit_code: 1, .. }
+      } else {
+        succeeds and result == 0
+      }
+  }
+
   print_lines(wording.plan_lines(call))
   warn_about(call)
   exit_ok
 }
 
 fn sail(call: Call) -> u8 {
+  claim if print_lines failed _ {
+    fails Stop { exit_code: 3, .. }
+  } else {
+    io.printed() == listing(wording.sailing_lines(call))
+      and if needs_a_warning(call) {
+        fails Stop { exit_code: 1, .. }
+      } else {
+        succeeds and result == 0
+      }
+  }
+
   print_lines(wording.sailing_lines(call))
   warn_about(call)
   exit_ok
@@ -217,6 +259,12 @@ fn main() -> u8 {
   claim every check(_) returned code { result == code }
   claim every lift(_, _) returned code { result == code }
   claim every lift(_, _) failed stop { result == stop.exit_code }
+  claim every discharge(_) returned code { result == code }
+  claim every discharge(_) failed stop { result == stop.exit_code }
+  claim every sail(_) returned code { result == code }
+  claim every sail(_) failed stop { result == stop.exit_code }
+  claim every plan_call(_, _) failed stop { result == stop.exit_code and print_lines never called }
+  claim if parse_port failed _ { result == 2 and print_lines never called }
   claim if print_lines failed _ { result == 3 }
   claim if load failed _ or read_lines failed _ or profiles.parse failed _ or stows.parse failed _ {
     result == 2 and print_lines never called

@@ -128,10 +128,18 @@ fn total_line(steps: [Step]) -> Text {
 
 // Returns the positions after a call. A line for a box with no place gets the whole list refused.
 pub fn sailing_lines(call: Call) -> List<Text> {
+  // Each box on board has its line, as has each with no place, and there are no more lines than
+  // that.
+  claim every code, _ in call.stow.counts { result.has(with_port(call.stow, code)) }
+  claim every box in call.without_place() { result.has(no_place_line(call, box)) }
+  claim result.size == call.stow.counts.size + call.without_place().size
+
   on_board = call.stow.counts.keys().sorted_by(code => (code.bay, code.row, code.tier))
   on_board.map(code => with_port(call.stow, code))
-    + call.without_place().map(box => "no place for {with_port(call.arrival, box)}")
+    + call.without_place().map(box => no_place_line(call, box))
 }
+
+fn no_place_line(call: Call, box: Code) -> Text { "no place for {with_port(call.arrival, box)}" }
 
 fn with_port(stow: Stow, code: Code) -> Text {
   if stow.ports_of(code).first() is some(port) { "{code}:{port}" } else { "{code}" }
