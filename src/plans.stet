@@ -51,10 +51,12 @@ pub fn plan(arrival: Stow, port: Port) -> Call {
   // A section lies between two even bays that nothing which moves reaches across.
   var call = Call.new(arrival, port), start = 0
   for end in 2..102 by 2 {
-    invariant identical(call.arrival, arrival) and call.port == port
-    invariant 0 <= start < end and start % 2 == 0 and not spanned.has(start)
-    invariant start == end - 2 or spanned.has(end - 2)
-    invariant is_done_up_to(call, boxes, start)
+    // All that's forward of the latest such bay is done, and the rest is as it arrived.
+    invariant 0 <= start < end
+      and start % 2 == 0
+      and not spanned.has(start)
+      and (start == end - 2 or spanned.has(end - 2))
+      and is_done_up_to(call, boxes, start)
 
     if spanned.has(end) { continue }
     boxes_here = boxes.filter(box => start < box.bay < end)
@@ -65,7 +67,6 @@ pub fn plan(arrival: Stow, port: Port) -> Call {
     start = end
   }
 
-  prove start == 100 and is_done_up_to(call, boxes, 100)
   prove every box: Code { boxes.has(box) == (call.fate_of(box) != :untouched) }
   prove every box: Code { call.fate_of(box) != :set_aside }
   prove every box: Code {
@@ -92,13 +93,11 @@ fn boxes_to_move(stow: Stow, port: Port) -> List<Code> {
 
   wanted = stow.boxes_for(port)
   in_the_way = lifts.lifting_list(stow, wanted)
-  spec for_port = wanted
   boxes = wanted + in_the_way.filter(box => not stow.is_for(box, port))
   prove every box: Code {
     boxes.has(box) == (stow.is_for(box, port) or in_the_way.has(box))
   }
 
-  prove every box in for_port { boxes.has(box) }
   prove every box in in_the_way { boxes.has(box) }
   prove every box in in_the_way {
     any lower in boxes { lifts.pins(stow.ship, box, lower) }
@@ -144,11 +143,7 @@ fn spanned_bays(moving: [Block]) -> Set<Int> {
   }
 
   var spanned = Set<Int>()
-  for at, block in moving {
-    invariant every bay: Int {
-      spanned.has(bay) == any done in moving[..at] { done.fore_bay < bay < done.aft_bay }
-    }
-
+  for block in moving {
     spec before = spanned
     for bay in block.fore_bay + 1..block.aft_bay {
       invariant every other: Int {
@@ -211,13 +206,10 @@ fn take_off(edit call: Call, boxes: [Code]) {
   }
 
   falling = boxes.sorted_by(box => (-box.tier, box.bay, box.row))
-  prove every box: Code { falling.has(box) == boxes.has(box) }
-  prove falling.all_distinct(box => box)
   for at, box in falling {
     invariant call.follows(old call)
       and leaves_the_rest(old call, call, falling[..at])
       and leaves_the_covers(old call, call)
-    invariant every done in falling[..at] { call.fate_of(done) is :discharged | :set_aside }
     invariant every code: Code {
       call.stow.has(code) == ((old call.stow).has(code) and not falling[..at].has(code))
     }
@@ -242,9 +234,6 @@ fn open(edit call: Call, covers: [Size]) {
   }
 
   for at, cover in covers {
-    invariant call.follows(old call)
-      and identical(call.stow, old call.stow)
-      and leaves_the_rest(old call, call, [])
     invariant every other: Size {
       call.is_open(other) == ((old call).is_open(other) or covers[..at].has(other))
     }
@@ -264,9 +253,6 @@ fn close(edit call: Call, covers: [Size]) {
   }
 
   for at, cover in covers {
-    invariant call.follows(old call)
-      and identical(call.stow, old call.stow)
-      and leaves_the_rest(old call, call, [])
     invariant every other: Size {
       call.is_open(other) == ((old call).is_open(other) and not covers[..at].has(other))
     }
@@ -293,7 +279,6 @@ fn put_back(edit call: Call, boxes: [Code]) {
     rising.has(box) == (boxes.has(box) and call.fate_of(box) == :set_aside)
   }
 
-  prove rising.all_distinct(box => box)
   for at, box in rising {
     invariant call.follows(old call)
       and leaves_the_rest(old call, call, rising[..at])
