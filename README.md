@@ -1,7 +1,7 @@
 # Container Slot Codes
 
 `slots` decodes six-digit stowage positions (bay, row, tier) into places on a ship. It reports
-overlaps and unsupported boxes, and lists the boxes to lift off to reach one.
+overlaps and unsupported boxes, lists the boxes to lift off to reach one, and plans a port call.
 
 Build it with `stet build`, which writes tmp/main. The examples call that `slots`.
 
@@ -23,13 +23,16 @@ Build it with `stet build`, which writes tmp/main. The examples call that `slots
     020182
     020004
 
-It exits with 0 if all is well, 1 if `check` or `lift` finds an overlap or an unsupported box or if
-`lift` warns of a missing cover, 2 for a bad command line or input, and 3 if its output couldn't be
-written. A closed pipe, as after `| head`, ends it quietly with 141.
+It exits with 0 if all is well, 1 if a command other than `describe` finds an overlap or an
+unsupported box, or warns of a missing cover or a box with no place, 2 for a bad command line or
+input, and 3 if its output couldn't be written. A closed pipe, as after `| head`, ends it quietly
+with 141.
 
 ## The two files
 In both, `#` begins a comment. **The positions** are codes, with spaces or line breaks between them.
-Give `-` to read them from standard input. **The ship profile** has lines like these, in any order:
+Give `-` to read them from standard input. A code may carry its port, as in `020182:NLRTM`. A port
+is two letters A–Z, and then three of A–Z or 0–9. Only `discharge` and `sail` use it.
+**The ship profile** has lines like these, in any order:
 
     hold bays 01-07 rows 00-02 tiers 02-06
     hold bays 01-07 rows 03-04 tiers 04-06
@@ -53,6 +56,50 @@ Give `-` to read them from standard input. **The ship profile** has lines like t
   refused. It takes one number, and the ship has to have slots in both bays beside it. Those bays
   and the covers are unaffected, and giving it twice is harmless.
 
+## A port call
+`discharge` prints the steps that take a port's boxes off, and `sail` the positions after them,
+ready for the next port. A box without a port stays on board.
+
+    $ slots discharge examples/feeder.ship examples/voyage.txt NLRTM
+    set aside 020384
+    set aside 010482
+    discharge 020382
+    open cover bays 01-03 from row 04 to row 03
+    discharge 020006
+    set aside 020004
+    discharge 020002
+    put back 020004 at 020002
+    close cover bays 01-03 from row 04 to row 03
+    put back 010482 at 010482
+    put back 020384 at 020382
+    set aside 060186
+    discharge 060184
+    discharge 060182
+    put back 060186 at 060182
+    total: discharge 5, set aside 4, open 1
+
+    $ slots sail examples/feeder.ship examples/voyage.txt NLRTM
+    010482
+    020002:DEHAM
+    020382:BEANR
+    020582:DEHAM
+    060002:DEHAM
+    060182:DEHAM
+
+A box that `lift` would list for one of the port's boxes is set aside on the quay, and a cover is
+opened if it's over a box that leaves the hold. Boxes and covers that move and share a short bay,
+directly or through others, make a *section*. The crane finishes each section before the next, from
+the bow aft. It clears the deck, opens the covers, clears the hold, and then does the reverse. Boxes
+come off from the highest tier and go back from the lowest, and within a tier by code.
+
+A box goes back in its own bay, row and level, at the lowest tier that's free. If it would be
+unsupported there, as a long box is over uneven stacks, it stays on the quay, and its step is
+`no place for 020184`. `sail` ends with a line such as `no place for 020184:DEHAM` for each, so its
+list is refused until you've placed them. Both commands warn of the first, and exit with 1.
+
+A port that's badly formed, or that no box has, is refused with 2. Otherwise, if `check` finds
+problems, both commands say how many, print nothing, and exit with 1.
+
 ## A missing cover
 A box in the hold is *uncovered* if, in either of its short bays, no cover is over any of its width.
 If the wanted box or one on its list is uncovered, `lift` still prints the list, but exits with 1
@@ -63,7 +110,8 @@ and warns:
 It names the wanted box if that's uncovered, or else the first uncovered one on the list. A hold
 that really is open gets the warning too. A profile with no covers doesn't get it, and nor does a
 box with half its width under a cover, so a cover that's forgotten there goes unnoticed. `describe`
-and `check` don't warn.
+and `check` don't warn. `discharge` and `sail` warn as `lift` does, of the first uncovered box that
+the plan takes out, and before any warning of a box with no place.
 
 ## What's proved, and what's tested
 Proved, for any profile and any list of positions, once they've been split into lines:
@@ -72,9 +120,9 @@ Proved, for any profile and any list of positions, once they've been split into 
   slot in the hold is below every slot on deck, and the covers are between them. No two covers share
   more than one row in a bay.
 - **The codes.** Any six digits, and nothing else, are read as a code with those digits. A list is
-  accepted exactly when every word outside its comments is a code, and the ship has slots in line
-  for both ends of each, with no bulkhead between them. Each is then counted as often as it's
-  written, so none is skipped.
+  accepted exactly when every word outside its comments is a code, with or without a colon and a
+  port, and the ship has slots in line for both ends of each, with no bulkhead between them. Each is
+  then counted as often as it's written, so none is skipped, and has just the ports written with it.
 - **Overlaps.** Those found are exactly the boxes that share a short bay in the same row and tier,
   and the codes listed twice or more. Each is found once.
 - **Support.** A box is found unsupported, once, exactly when one of its ends is neither at the
@@ -84,26 +132,44 @@ Proved, for any profile and any list of positions, once they've been split into 
 - **Lifting.** A list has every box that's over the wanted one or over another on the list, directly
   or by way of a hatch cover, and no other box. It names each once, and never before a higher one,
   so the deck comes before the hold, and each box is free when its turn comes.
+- **A plan's steps.** Each can be done when its turn comes. No box is taken from or put under
+  another box or a closed cover, no box stands on an open cover, and the stow never has an overlap
+  or an unsupported box. Every cover is closed at the end.
+- **A plan's boxes.** Exactly the port's boxes are discharged, each once. Any other comes off only
+  if it's in the way, and then goes back at the lowest free tier of its bay, row and level, unless
+  it would be unsupported there. It's on board at the end, once and with its own port, or else it
+  has a `no place` step.
 - **What's printed.** Unless output is lost, `describe` prints a line for each different code,
   `check` a line for each problem, and `lift` just its list. `check`, and `lift` of a listed box,
   then exit with 1 if the stow has an overlap or an unsupported box. So does `lift` if the ship has
   covers and the wanted box or one on its list is uncovered. Otherwise they exit with 0. A file
   that's refused gives 2 and no output, `lift` of a box that isn't listed gives 2, and a write that
   fails gives 3, even of the help, except to a closed pipe.
+- **How a call ends.** `discharge` and `sail` print nothing and give 2 if no box has the port, or
+  else 1 if the stow has a problem. Otherwise, unless output is lost, `discharge` prints a line for
+  each step and then one more, and `sail` a line for each box that's on board or has no place. They
+  then exit with 1 if a box has no place, or if the ship has covers and an uncovered box comes out,
+  and otherwise with 0.
 
 The proofs stop there, and these are only tested:
 - Reading the command line, reading the files and splitting them into lines, and handing the right
   ones to the right command.
 - Which profiles are accepted. That's proved of a line's numbers, but not of how it's spelled.
-- What each description, problem line and error says, including the codes, the line numbers and the
-  "2nd tier" in it, and what `check` prints when it finds no problems.
-- What `lift`'s warnings say, their order, and which uncovered box is named.
+- Which names are ports.
+- What each line of output and each error says, including the codes, the ports, the covers' names,
+  the totals, the line numbers and the "2nd tier" in it, and what `check` prints when it finds no
+  problems.
+- What the warnings say, their order, and which box they name.
+- Which of the workable orders a plan takes, that it opens no cover without need, and the order of
+  `sail`'s lines.
 
-All three commands are also compared with a simple grid model, on generated ships and stows. Those
+All five commands are also compared with a simple grid model, on generated ships and stows. Those
 have stacks that begin at different tiers, a center row in only some bays, bulkheads, boxes that
 stand on two covers, boxes that are covered at only one end and repeated codes, and a test checks
-that each of those comes up. The model also says which `cover` lines should be refused. The commands
-are run on the largest ship that six digits can number, too.
+that each of those comes up. The same goes for calls with several sections, with boxes that
+go back lower and with boxes that have no place. The model also says which `cover` lines should be
+refused. The commands are run on the largest ship that six digits can number, too.
 
 Checked at run time, with a panic if a bug broke them: that a ship gets no stacks after its first
-cover, and that only a box on board is asked for its neighbors or its support.
+cover, that only a box on board is asked for its neighbors, and that only a place on the ship is
+asked for its support or has a box put back in it.

@@ -105,6 +105,9 @@ fn gap_words(code: Code, end: End, gap: Gap) -> Text {
 
 // Returns a line for each step, and then the totals.
 pub fn plan_lines(call: Call) -> List<Text> {
+  claim result.size == call.steps.size + 1
+  claim every at, step in call.steps { result.get(at) == step_line(call.arrival.ship, step) }
+
   call.steps.map(step => step_line(call.arrival.ship, step)) + [total_line(call.steps)]
 }
 
