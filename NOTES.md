@@ -1,7 +1,13 @@
 # Notes
 
 ## Open questions
-None.
+1. Should a plan open another cover, or set another deck box aside, to reach a place in the hold?
+   The ticket sends a waiting box to the nearest row with a place, but that may be under a closed
+   cover or a deck box, which rule 12 forbids. It also keeps the plan's other steps and its totals.
+   So such a row is passed over, even if the box then stays on the quay.
+2. Should a plan warn when a box moves to a part of the hold that no cover is over? A forgotten
+   `cover` line could hide a closed cover there. The ticket says that the step needs no warning, so
+   it gets none.
 
 ## Rules that must always hold
 1. A code is read as the place that it names: bay, row and tier, with odd rows to starboard. A code
@@ -28,6 +34,11 @@ None.
     named as having no place.
 14. `discharge` and `sail` print nothing for a stow with problems. They never exit with 0 if a box
     has no place, or if the ship has covers and an uncovered box leaves the hold.
+15. No box changes its bay or its level.
+16. A box that has a place in its own row gets it. The search for another row never takes that place
+    or changes it.
+17. Any other box that was set aside goes to the nearest row that has a place within rule 12, and
+    stays on the quay only if there's none.
 
 ## Other rules that a user would notice
 - If either file has a mistake, nothing is printed but the first mistake on each bad line. A
@@ -62,3 +73,5 @@ None.
   and counted twice.
 - A box that has no place still counts as set aside. The warning about it leaves out its port, in
   `sail` too.
+- A row that a bay lacks still counts toward nearness, since it leaves a gap of its width. The
+  center row is the exception, and counts only where the box's bay and level have one.
