@@ -1,9 +1,11 @@
 // Where a box that was set aside goes back.
-import ./codes { Code, End, fills, share_a_bay }
+import ./blocks { Strips }
+import ./codes { Code, End, TwoDigits, fills, share_a_bay }
 import ./problems { is_held_up, is_sound }
+import ./rows
 import ./stows { Stow }
 
-// Returns the new position of the box that was at `code`, or none if it has to stay on the quay.
+// Returns the new position of the box that was at `code`, or none if its own row has no place.
 pub fn place_for(stow: Stow, code: Code) -> Code? {
   claim every place: Code {
     (result == place)
@@ -31,6 +33,22 @@ fn lowest_free(stow: Stow, code: Code) -> Code? {
         and stow.ship.misfit(place) is none {
       return place
     }
+  }
+
+  none
+}
+
+// Returns the place in the nearest row that has one with none of `overhead` above it.
+pub fn nearest_place(stow: Stow, code: Code, overhead: Strips) -> Code? {
+  has_center_row = stow.ship.has_center_row_at(code)
+  var rows_left = List.filled_by(100, row => TwoDigits(row))
+  while rows_left.min_by(row => (rows.distance(code.row, row, has_center_row), row)) is some(row) {
+    if place_for(stow, Code { ..code, row }) is some(place)
+        and not overhead.has_any_above(stow.ship.block_of(place)) {
+      return place
+    }
+
+    rows_left.retain(other => other != row)
   }
 
   none

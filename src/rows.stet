@@ -31,6 +31,11 @@ pub fn offset(row: TwoDigits, has_center_row: Bool) -> Int {
 // In the units of `offset`.
 pub const box_width = 2
 
+// How far apart two rows are, in the units of `offset`.
+pub fn distance(a: TwoDigits, b: TwoDigits, has_center_row: Bool) -> Int {
+  (offset(a, has_center_row) - offset(b, has_center_row)).abs()
+}
+
 // One box's width toward `side`, in the units of `offset`.
 pub spec fn step_toward(side: Side) -> Int {
   if side == :starboard { 2 } else { -2 }
