@@ -1,5 +1,5 @@
 // A slow and obvious port call on the model's ship. It calls nothing of the program's.
-import ./model { Box, Design, is_on_deck, layer_count }
+import ./model { Box, Cover, Design, is_on_deck, layer_count }
 
 // The boxes on board, each with its port, or "" if it has none.
 pub type Cargo = Map<Box, Text>
@@ -43,9 +43,10 @@ pub fn call(design: Design, arrival: Cargo, port: Str) -> Outcome {
     outcome.take_off(design, here.filter(box => is_on_deck(box.layer)), wanted)
     for cover in covers { outcome.steps.push("open {cover.line()}") }
     outcome.take_off(design, here.filter(box => not is_on_deck(box.layer)), wanted)
-    outcome.put_back(design, staying.filter(box => not is_on_deck(box.layer)), arrival)
+    closed = design.covers.filter(cover => not covers.has(cover))
+    outcome.put_back(design, staying.filter(box => not is_on_deck(box.layer)), arrival, closed)
     for cover in covers { outcome.steps.push("close {cover.line()}") }
-    outcome.put_back(design, staying.filter(box => is_on_deck(box.layer)), arrival)
+    outcome.put_back(design, staying.filter(box => is_on_deck(box.layer)), arrival, design.covers)
   }
 
   set_aside = moved.size - wanted.size
@@ -61,21 +62,54 @@ fn Outcome.take_off(edit self, design: Design, boxes: [Box], wanted: [Box]) {
   }
 }
 
-fn Outcome.put_back(edit self, design: Design, boxes: [Box], arrival: Cargo) {
+fn Outcome.put_back(edit self, design: Design, boxes: [Box], arrival: Cargo, closed: [Cover]) {
+  var waiting = List<Box>()
   for box in boxes.sorted_by(box => (box.layer, design.code(box))) {
-    on_board = @cargo.keys()
-    free = List.filled_by(layer_count, layer => Box { ..box, layer }).filter(place => {
-      is_on_deck(place.layer) == is_on_deck(box.layer)
-        and design.has_room_for(place)
-        and not on_board.any(other => design.would_hit(place, other, 0))
-    })
+    if @place_in_row(design, box, box.row) is some(place) {
+      @put(design, box, place, arrival)
+    } else {
+      waiting.push(box)
+    }
+  }
 
-    if design.is_supported(on_board, free[0]) {
-      @steps.push("put back {design.code(box)} at {design.code(free[0])}")
-      @cargo[free[0]] = arrival[box]
+  for box in waiting {
+    across = Set.of(design.strips(box.bays()[0], box.layer)).keys().filter(row => row >= 0)
+    position = across.find(box.row) else panic("a box is in one of its bay's rows")
+    places = List
+      .filled_by(across.size, at => ((at - position).abs(), across[at]))
+      .sorted()
+      .filter_map(((_, row)) => @place_in_row(design, box, row))
+    if places.first_where(place => @can_reach(design, place, closed)) is some(place) {
+      @put(design, box, place, arrival)
     } else {
       @steps.push("no place for {design.code(box)}")
       @without_place.push(box)
     }
   }
+}
+
+fn Outcome.place_in_row(self, design: Design, box: Box, row: Int) -> Box? {
+  on_board = @cargo.keys()
+  free = List.filled_by(layer_count, layer => Box { bay: box.bay, row, layer }).filter(place => {
+    is_on_deck(place.layer) == is_on_deck(box.layer)
+      and design.has_room_for(place)
+      and not on_board.any(other => design.would_hit(place, other, 0))
+  })
+
+  lowest = try free.first()
+  if design.is_supported(on_board, lowest) { lowest } else { none }
+}
+
+fn Outcome.can_reach(self, design: Design, place: Box, closed: [Cover]) -> Bool {
+  squares = design.footprint(place)
+  is_under_a_cover =
+    not is_on_deck(place.layer) and closed.any(cover => design.area(cover).has_any(squares))
+  is_under_a_box =
+    @cargo.any((other, _) => other.layer > place.layer and design.footprint(other).has_any(squares))
+  not is_under_a_cover and not is_under_a_box
+}
+
+fn Outcome.put(edit self, design: Design, box: Box, place: Box, arrival: Cargo) {
+  @steps.push("put back {design.code(box)} at {design.code(place)}")
+  @cargo[place] = arrival[box]
 }

@@ -111,6 +111,10 @@ pub spec fn Call.can_reach(self, place: Code) -> Bool {
     and every upper, _ in @stow.counts { not @arrival.ship.is_over(upper, place) }
 }
 
+pub spec fn Call.can_put(self, box: Code, place: Code) -> Bool {
+  restows.is_place_for(@stow, box, place) and @can_reach(place)
+}
+
 // Whether the ship has this cover, and no box is on it.
 pub spec fn Call.is_bare(self, cover: Size) -> Bool {
   cover < @arrival.ship.covers.size
@@ -174,25 +178,26 @@ pub fn Call.close(edit self, cover: Size) {
   prove every other: Code { fate_after(@steps, other) == fate_after(old @steps, other) }
 }
 
-pub fn Call.put_back(edit self, box: Code) {
+// Puts a box that was set aside at `found`, or if that's none, leaves it on the quay.
+pub fn Call.put_back(edit self, box: Code, found: Code?) {
   proved require @fate_of(box) == :set_aside
-  proved require every place: Code {
-    if restows.is_free_for(@stow, box, place) { @can_reach(place) }
+
+  // It goes to the nearest row that has a place, which is its own if that has one.
+  proved require if found is some(place) {
+    @can_put(box, place) and every other: Code {
+      if @can_put(box, other) { restows.is_no_farther(@stow.ship, box, place.row, other.row) }
+    }
+  } else {
+    every place: Code { not @can_put(box, place) }
   }
 
   claim @follows(old self)
-  claim @fate_of(box)
-    == if restows.place_for(old @stow, box) is some(place) { :put_back(place) } else { :no_place }
+  claim @fate_of(box) == if found is some(place) { :put_back(place) } else { :no_place }
   claim every other: Code { other == box or @fate_of(other) == (old self).fate_of(other) }
-  claim every code: Code {
-    if @stow.has(code) {
-      (old @stow).has(code) or restows.is_free_for(old @stow, box, code)
-    }
-  }
-
+  claim every code: Code { @stow.has(code) == ((old @stow).has(code) or found == code) }
   claim every cover: Size { @is_open(cover) == (old self).is_open(cover) }
 
-  place = restows.place_for(@stow, box) else {
+  place = found else {
     @steps.push(:no_place(box))
     prove every other: Code {
       other == box or fate_after(@steps, other) == fate_after(old @steps, other)
@@ -205,9 +210,10 @@ pub fn Call.put_back(edit self, box: Code) {
     return
   }
 
-  prove restows.is_free_for(@stow, box, place) and not @stow.has(place)
+  spec moved = Code { ..box, row: place.row }
+  prove restows.is_free_for(@stow, moved, place) and not @stow.has(place)
   @stow.add(place, @arrival.ports_of(box).first()) catch _ { panic("a free place is on the ship") }
-  proof restows.a_restow_keeps_the_stow_sound(old @stow, @stow, box, place)
+  proof restows.a_restow_keeps_the_stow_sound(old @stow, @stow, moved, place)
   prove @stow.ports_of(place) == @arrival.ports_of(box)
   @steps.push(:put_back(box, place))
   prove every other: Code {

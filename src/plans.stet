@@ -188,9 +188,14 @@ fn work_section(edit call: Call, boxes: [Code], covers: [Size]) {
   take_off(edit call, on_deck)
   open(edit call, covers)
   take_off(edit call, in_hold)
-  put_back(edit call, in_hold)
+  waiting_in_hold = put_back(edit call, in_hold)
+  if not waiting_in_hold.is_empty() {
+    try_other_rows(edit call, waiting_in_hold, over_the_hold(call.stow, covers))
+  }
+
   close(edit call, covers)
-  put_back(edit call, on_deck)
+  waiting_on_deck = put_back(edit call, on_deck)
+  try_other_rows(edit call, waiting_on_deck, Strips.of([]))
 }
 
 fn take_off(edit call: Call, boxes: [Code]) {
@@ -261,7 +266,8 @@ fn close(edit call: Call, covers: [Size]) {
   }
 }
 
-fn put_back(edit call: Call, boxes: [Code]) {
+// Puts back the boxes that have a place in their own row, and returns the rest, lowest first.
+fn put_back(edit call: Call, boxes: [Code]) -> List<Code> {
   proved require boxes.all_distinct(box => box)
   proved require every box in boxes {
     call.fate_of(box) is :discharged | :set_aside and call.covers_allow(box)
@@ -279,6 +285,7 @@ fn put_back(edit call: Call, boxes: [Code]) {
     rising.has(box) == (boxes.has(box) and call.fate_of(box) == :set_aside)
   }
 
+  var waiting = List<Code>()
   for at, box in rising {
     invariant call.follows(old call)
       and leaves_the_rest(old call, call, rising[..at])
@@ -294,6 +301,31 @@ fn put_back(edit call: Call, boxes: [Code]) {
       a_free_place_can_be_reached(call, boxes, box, place)
     }
 
-    call.put_back(box)
+    if restows.place_for(call.stow, box) is some(place) {
+      call.put_back(box, place)
+    } else {
+      waiting.push(box)
+    }
+  }
+
+  waiting
+}
+
+// Returns what shuts the crane out of parts of the hold: the closed covers, and the boxes on deck.
+fn over_the_hold(stow: Stow, open_covers: [Size]) -> Strips {
+  ship = stow.ship
+  on_deck = stow.counts.keys().filter(code => ship.level_of(code.tier) == :deck)
+  opened = Set.of(open_covers)
+  var overhead = on_deck.map(code => ship.block_of(code))
+  for at, cover in ship.covers {
+    if not opened.has(at) { overhead.push(cover.block) }
+  }
+
+  Strips.of(overhead)
+}
+
+fn try_other_rows(edit call: Call, waiting: [Code], overhead: Strips) {
+  for box in waiting {
+    call.put_back(box, restows.nearest_place(call.stow, box, overhead))
   }
 }

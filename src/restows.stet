@@ -3,6 +3,7 @@ import ./blocks { Strips }
 import ./codes { Code, End, TwoDigits, fills, share_a_bay }
 import ./problems { is_held_up, is_sound }
 import ./rows
+import ./ships { Ship }
 import ./stows { Stow }
 
 // Returns the new position of the box that was at `code`, or none if its own row has no place.
@@ -69,6 +70,20 @@ pub spec fn is_lowest_free(stow: Stow, code: Code, place: Code) -> Bool {
   is_free_for(stow, code, place) and every other: Code {
     if is_free_for(stow, code, other) { place.tier <= other.tier }
   }
+}
+
+// Whether `place` is the lowest free one of some row in the bay and level of `code`, and supported.
+pub spec fn is_place_for(stow: Stow, code: Code, place: Code) -> Bool {
+  is_lowest_free(stow, Code { ..code, row: place.row }, place)
+    and is_held_up(stow, place, :fore)
+    and is_held_up(stow, place, :aft)
+}
+
+// Whether `row` is nearer to `code` than `other` is, or as near and with no higher a number.
+pub spec fn is_no_farther(ship: Ship, code: Code, row: TwoDigits, other: TwoDigits) -> Bool {
+  to_row = (ship.offset(Code { ..code, row }) - ship.offset(code)).abs()
+  to_other = (ship.offset(Code { ..code, row: other }) - ship.offset(code)).abs()
+  to_row < to_other or (to_row == to_other and row <= other)
 }
 
 pub proof fn a_restow_keeps_the_stow_sound(before: Stow, after: Stow, code: Code, place: Code) {
