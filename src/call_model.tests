@@ -6,9 +6,12 @@ pub type Cargo = Map<Box, Text>
 
 pub data Outcome {
   cargo: Cargo,
+  tries_other_rows: Bool,
   steps: List<Text> = [],
   taken_off: List<Box> = [],
   without_place: List<Box> = [],
+  changed_row: List<Box> = [],
+  shut_out: List<Box> = [],  // Each nearest place that couldn't be reached.
 }
 
 pub fn listing(design: Design, cargo: Cargo, box: Box) -> Text {
@@ -27,7 +30,7 @@ fn sections(moving: [List<Int>]) -> List<List<Int>> {
   found.sorted()
 }
 
-pub fn call(design: Design, arrival: Cargo, port: Str) -> Outcome {
+pub fn call(design: Design, arrival: Cargo, port: Str, tries_other_rows: Bool = true) -> Outcome {
   boxes = arrival.keys()
   wanted = boxes.filter(box => arrival[box] == port)
   moved = Set.of(wanted + wanted.flat_map(box => design.to_lift(boxes, box))).keys()
@@ -35,7 +38,7 @@ pub fn call(design: Design, arrival: Cargo, port: Str) -> Outcome {
     not is_on_deck(box.layer) and design.area(cover).has_any(design.footprint(box))
   }))
 
-  var outcome = Outcome { cargo: arrival }
+  var outcome = Outcome { cargo: arrival, tries_other_rows }
   for bays in sections(moved.map(box => box.bays()) + opened.map(cover => cover.bays)) {
     here = moved.filter(box => bays.has(box.bays()[0]))
     staying = here.filter(box => not wanted.has(box))
@@ -79,8 +82,11 @@ fn Outcome.put_back(edit self, design: Design, boxes: [Box], arrival: Cargo, clo
       .filled_by(across.size, at => ((at - position).abs(), across[at]))
       .sorted()
       .filter_map(((_, row)) => @place_in_row(design, box, row))
-    if places.first_where(place => @can_reach(design, place, closed)) is some(place) {
+    nearest = places.first_where(place => @can_reach(design, place, closed))
+    if nearest != places.first() { @shut_out.push(places[0]) }
+    if @tries_other_rows and nearest is some(place) {
       @put(design, box, place, arrival)
+      @changed_row.push(box)
     } else {
       @steps.push("no place for {design.code(box)}")
       @without_place.push(box)

@@ -899,6 +899,10 @@ fn compare_call(design: Design, arrival: Cargo, port: Str) -> Cargo {
   expect run_command("discharge ship - {port}", input: input)
     == CommandResult { ..warned, stdout: as_output(outcome.steps) }
 
+  // Trying other rows costs no box the place that it would have had without that.
+  in_own_rows = call_model.call(design, arrival, port, tries_other_rows: false)
+  expect in_own_rows.steps.all(step => step.starts_with("no place") or outcome.steps.has(step))
+
   sailing = outcome.cargo.map((box, _) => call_model.listing(design, outcome.cargo, box)).sorted()
     + outcome.without_place.map(box => "no place for {call_model.listing(design, arrival, box)}")
   expect run_command("sail ship - {port}", input: input)
@@ -906,8 +910,8 @@ fn compare_call(design: Design, arrival: Cargo, port: Str) -> Cargo {
   outcome.cargo
 }
 
-fn compare_voyage(seed: Int) {
-  (design, loaded) = samples.draw_voyage(seed)
+fn compare_voyage(drawn: (Design, Cargo)) {
+  (design, loaded) = drawn
   with_tool(() => {
     scenarios.write_file("ship", design.profile_lines().join("\n"))
     var cargo = copy loaded
@@ -918,9 +922,17 @@ fn compare_voyage(seed: Int) {
 }
 
 test "each call of a voyage agrees with the model, on the fixed seeds" with scenarios {
-  compare_voyage(each(0..fixed_seeds))
+  compare_voyage(samples.draw_voyage(each(0..fixed_seeds)))
 }
 
 test "each call of a voyage agrees with the model, on generated seeds" (seed: Int) with scenarios {
-  compare_voyage(seed)
+  compare_voyage(samples.draw_voyage(seed))
+}
+
+test "uneven voyages agree with the model, on the fixed seeds" with scenarios {
+  compare_voyage(samples.draw_uneven_voyage(each(0..fixed_seeds)))
+}
+
+test "uneven voyages agree with the model, on generated seeds" (seed: Int) with scenarios {
+  compare_voyage(samples.draw_uneven_voyage(seed))
 }

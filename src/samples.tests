@@ -147,6 +147,34 @@ pub fn draw_voyage(seed: Int) -> (Design, Cargo) {
   (design, cargo)
 }
 
+// Draws a voyage in which boxes often have to wait: long ones stand on short ones, and only short
+// ones are for a port of call. Some rows are left empty.
+pub fn draw_uneven_voyage(seed: Int) -> (Design, Cargo) {
+  var rng = random.new(u64.wrap(seed))
+  design = draw_design(edit rng)
+  empty_rows = List.filled_by(2, _ => [rng.below(5), rng.below(5)])
+  var cargo = Cargo()
+  for box in draw_places(edit rng, design).sorted_by(box => box.layer) {
+    is_short = box.bays().size == 1
+    boxes = cargo.keys()
+    is_lowest = box.bays().all(bay => design.stack(bay, box.row, box.layer)[0] == box.layer)
+    if is_short != is_lowest
+        or empty_rows[box.layer / deck_layer].has(box.row)
+        or not design.is_supported(boxes, box)
+        or boxes.any(other => design.would_hit(box, other, 0)) {
+      continue
+    }
+
+    cargo[box] = if is_short {
+      [ports_of_call[0], ports_of_call[1], "", ""][rng.below(4)]
+    } else {
+      "BEANR"
+    }
+  }
+
+  (design, cargo)
+}
+
 type HardCase =
   | on_a_raised_bottom
   | across_a_step
@@ -210,6 +238,28 @@ test "the fixed voyages meet each hard case of a call several times" {
         "put back lower",
         outcome.steps.any(step => step.words().list() is ["put", _, a, _, b] and a != b),
       ),
+    ] {
+      met.get_or_insert(case, 0) += if is_met { 1 } else { 0 }
+    }
+  }
+
+  expect met.filter((_, count) => count < 3) == Map<Text, Int>()
+}
+
+test "the fixed uneven voyages meet each hard case of a waiting box several times" {
+  var met = Map<Text, Int>()
+  for seed in 0..fixed_seeds {
+    (design, cargo) = draw_uneven_voyage(seed)
+    outcome = call_model.call(design, cargo, ports_of_call[0])
+    moved = outcome.changed_row
+    covers_over = outcome.shut_out.map(place => design.covers_meeting(design.footprint(place)))
+    for (case, is_met) in [
+      ("another row in the hold", moved.any(box => box.layer < deck_layer)),
+      ("another row on deck", moved.any(box => box.layer >= deck_layer)),
+      ("moves in bays that overlap", moved.any(a => moved.any(b => b.bay == a.bay + 2))),
+      ("shut out under a cover", covers_over.any(covers => not covers.is_empty())),
+      ("shut out by a deck box alone", covers_over.any(covers => covers.is_empty())),
+      ("no place in any row", not outcome.without_place.is_empty()),
     ] {
       met.get_or_insert(case, 0) += if is_met { 1 } else { 0 }
     }
