@@ -3,11 +3,12 @@ part proofs/plans
 
 import ./blocks { Block, Strips }
 import ./calls { Call }
-import ./codes { Code }
+import ./codes { Code, TwoDigits }
 import ./lifts
 import ./ports { Port }
 import ./problems { is_sound }
 import ./restows
+import ./rows
 import ./ships { Ship }
 import ./stows { Stow }
 
@@ -325,7 +326,11 @@ fn over_the_hold(stow: Stow, open_covers: [Size]) -> Strips {
 }
 
 fn try_other_rows(edit call: Call, waiting: [Code], overhead: Strips) {
-  for box in waiting {
-    call.put_back(box, restows.nearest_place(call.stow, box, overhead))
+  // A row that has no place for one box has none for the next, as long as they're from one bay.
+  var rows_left = List<TwoDigits>()
+  for at, box in waiting {
+    if at == 0 or box.bay != waiting[at - 1].bay { rows_left = rows.all() }
+    place = restows.nearest_place(call.stow, box, overhead, edit rows_left)
+    call.put_back(box, place)
   }
 }

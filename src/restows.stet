@@ -31,7 +31,7 @@ fn lowest_free(stow: Stow, code: Code) -> Code? {
     place = Code { ..code, tier }
     if stow.ship.level_of(tier) == level
         and stow.abreast(place, place.row, tier).is_empty()
-        and stow.ship.misfit(place) is none {
+        and stow.ship.has_slots_for(place) {
       return place
     }
   }
@@ -39,10 +39,15 @@ fn lowest_free(stow: Stow, code: Code) -> Code? {
   none
 }
 
-// Returns the place in the nearest row that has one with none of `overhead` above it.
-pub fn nearest_place(stow: Stow, code: Code, overhead: Strips) -> Code? {
+// Returns the place in the nearest of `rows_left` that has one with none of `overhead` above it.
+// Drops the rows that it finds to have none, so that the bay's next box needn't try them.
+pub fn nearest_place(
+  stow: Stow,
+  code: Code,
+  overhead: Strips,
+  edit rows_left: List<TwoDigits>,
+) -> Code? {
   has_center_row = stow.ship.has_center_row_at(code)
-  var rows_left = List.filled_by(100, row => TwoDigits(row))
   while rows_left.min_by(row => (rows.distance(code.row, row, has_center_row), row)) is some(row) {
     if place_for(stow, Code { ..code, row }) is some(place)
         and not overhead.has_any_above(stow.ship.block_of(place)) {

@@ -36,8 +36,8 @@ fn places_in_turn(digits: Str, overhead_at: [Str] = []) -> Text {
     "deck bays 01-03 rows 04-06 tiers 82",
   ]))
   overhead = Strips.of(overhead_at.map(word => stow.ship.block_of(code_of(word))))
-  var found = List<Text>()
-  while nearest_place(stow, code_of(digits), overhead) is some(place) {
+  var found = List<Text>(), rows_left = rows.all()
+  while nearest_place(stow, code_of(digits), overhead, edit rows_left) is some(place) {
     stow.add(place, none)
     found.push("{place}")
   }

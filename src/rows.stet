@@ -4,6 +4,8 @@ import ./codes { TwoDigits }
 
 pub type Side = port | starboard
 
+pub fn all() -> List<TwoDigits> { List.filled_by(100, row => TwoDigits(row)) }
+
 // Returns none for the center row.
 pub fn side_of(row: TwoDigits) -> Side? {
   if row == 0 { none } else if row % 2 == 1 { :starboard } else { :port }

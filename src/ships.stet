@@ -1,6 +1,6 @@
 // The slots that a ship has, and whether a code names one of them.
 import ./blocks { Block }
-import ./codes { Code, TwoDigits, fills, tier_step }
+import ./codes { Code, End, TwoDigits, fills, tier_step }
 import ./rows
 
 pub table Level | words: Str {
@@ -521,6 +521,13 @@ pub fn Ship.misfit(self, code: Code) -> Misfit? {
   }
 
   none
+}
+
+// This is quicker than `misfit` where there's no slot, since it doesn't look for the reason.
+pub fn Ship.has_slots_for(self, code: Code) -> Bool {
+  claim result == @fits(code)
+
+  End.all.all(end => @has_slot(code.bay_at(end), code.row, code.tier)) and @misfit(code) is none
 }
 
 // A box fits if the ship has a slot for each of its ends, in line and with no bulkhead between.

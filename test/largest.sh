@@ -76,3 +76,29 @@ expect_lines 1 $((5000 + 2 * 240000 + 2 + 1)) discharge ship lowest NLRTM
 expect_lines 0 $((5000 + 2 * 240000 + 2 * 127500 + 1)) discharge narrow lowest NLRTM
 expect_lines 0 240000 sail divided lowest NLRTM
 grep -v '48$' full | sed 's/$/:DEHAM/' | cmp - out
+
+# Prints stacks of long boxes, in each row from 01 to 99 by the given step. Each stands on two short
+# boxes, of which one is discharged, so all the long ones have to wait.
+fill_uneven() {
+  awk -v step="$1" 'BEGIN {
+    for (bay = 2; bay <= 98; bay += 4)
+      for (row = 1; row <= 99; row += step)
+        for (tier = 2; tier <= 98; tier += 2)
+          if (tier == 2 || tier == 50)
+            printf "%02d%02d%02d:NLRTM %02d%02d%02d\n", bay - 1, row, tier, bay + 1, row, tier
+          else
+            printf "%02d%02d%02d\n", bay, row, tier
+  }'
+}
+
+# With the port side empty, they all find a place.
+sed 's/01-49/01-99/' ship > covered
+fill_uneven 2 > starboard
+expect_lines 0 $((25 * 50 * 49)) sail covered starboard NLRTM
+mv out sailed
+expect_lines 0 1 check covered sailed
+
+# With only the center row empty, they fill that, and the rest find no place in any row.
+fill_uneven 1 > uneven
+expect_lines 1 $((25 * 99 * 49)) sail covered uneven NLRTM
+[ "$(grep -c '^no place' out)" -eq $((25 * (99 * 47 - 49))) ]
