@@ -48,6 +48,14 @@ pub type Call {
     }
   }
 
+  // No box changes its bay or its level.
+  claim every box: Code {
+    if fate_after(@steps, box) is :put_back(place) {
+      place.bay == box.bay
+        and @arrival.ship.level_of(place.tier) == @arrival.ship.level_of(box.tier)
+    }
+  }
+
   // A box that comes off is discharged if it's for this port, and only then.
   claim every box: Code {
     fate = fate_after(@steps, box)

@@ -9,7 +9,7 @@ import ./ports { Port }
 import ./problems { is_sound }
 import ./restows
 import ./rows
-import ./ships { Ship }
+import ./ships { Level, Ship }
 import ./stows { Stow }
 
 pub fn plan(arrival: Stow, port: Port) -> Call {
@@ -191,12 +191,16 @@ fn work_section(edit call: Call, boxes: [Code], covers: [Size]) {
   take_off(edit call, in_hold)
   waiting_in_hold = put_back(edit call, in_hold)
   if not waiting_in_hold.is_empty() {
-    try_other_rows(edit call, waiting_in_hold, over_the_hold(call.stow, covers))
+    overhead = over_the_hold(call.stow, covers)
+    proof the_deck_and_covers_shut_out_the_hold(call, covers, overhead)
+    try_other_rows(edit call, waiting_in_hold, overhead)
   }
 
   close(edit call, covers)
   waiting_on_deck = put_back(edit call, on_deck)
-  try_other_rows(edit call, waiting_on_deck, Strips.of([]))
+  open_sky = Strips.of([])
+  proof nothing_shuts_out_the_deck(call, open_sky)
+  try_other_rows(edit call, waiting_on_deck, open_sky)
 }
 
 fn take_off(edit call: Call, boxes: [Code]) {
@@ -278,7 +282,12 @@ fn put_back(edit call: Call, boxes: [Code]) -> List<Code> {
   claim call.follows(old call)
     and leaves_the_rest(old call, call, boxes)
     and leaves_the_covers(old call, call)
-  claim every box in boxes { is_settled(call, box) }
+  claim result.all_distinct(box => box)
+  claim every box: Code {
+    result.has(box) == (boxes.has(box) and call.fate_of(box) == :set_aside)
+  }
+
+  claim every box in boxes { is_settled(call, box) or result.has(box) }
 
   set_aside = boxes.filter(box => not call.arrival.is_for(box, call.port))
   rising = set_aside.sorted_by(box => (box.tier, box.bay, box.row))
@@ -291,7 +300,12 @@ fn put_back(edit call: Call, boxes: [Code]) -> List<Code> {
     invariant call.follows(old call)
       and leaves_the_rest(old call, call, rising[..at])
       and leaves_the_covers(old call, call)
-    invariant every done in rising[..at] { is_settled(call, done) }
+    invariant every done in rising[..at] { is_settled(call, done) or waiting.has(done) }
+    invariant every other in waiting {
+      rising[..at].has(other) and call.fate_of(other) == :set_aside
+    }
+
+    invariant waiting.all_distinct(other => other)
     invariant is_deck_clear_over(call.stow, boxes)
 
     prove boxes.has(box) and not rising[..at].has(box)
@@ -303,6 +317,12 @@ fn put_back(edit call: Call, boxes: [Code]) -> List<Code> {
     }
 
     if restows.place_for(call.stow, box) is some(place) {
+      prove every other: TwoDigits {
+        restows.is_no_farther(call.stow.ship, box, place.row, other)
+      } by {
+        restows.the_own_row_is_nearest(call.stow.ship, box, other)
+      }
+
       call.put_back(box, place)
     } else {
       waiting.push(box)
@@ -314,11 +334,31 @@ fn put_back(edit call: Call, boxes: [Code]) -> List<Code> {
 
 // Returns what shuts the crane out of parts of the hold: the closed covers, and the boxes on deck.
 fn over_the_hold(stow: Stow, open_covers: [Size]) -> Strips {
+  claim every block: Block {
+    result.has(block) == is_over_the_hold(stow, open_covers, block)
+  }
+
   ship = stow.ship
   on_deck = stow.counts.keys().filter(code => ship.level_of(code.tier) == :deck)
   opened = Set.of(open_covers)
   var overhead = on_deck.map(code => ship.block_of(code))
+  prove every block: Block {
+    overhead.has(block) == (block.code is not none and is_over_the_hold(stow, open_covers, block))
+  } by {
+    if block.code is some(code) {
+      prove on_deck.has(code) == (stow.has(code) and ship.level_of(code.tier) == :deck)
+    }
+  }
+
+  spec deck_boxes = overhead
   for at, cover in ship.covers {
+    invariant every block: Block {
+      overhead.has(block)
+        == (deck_boxes.has(block) or any other in 0..at {
+          ship.covers[other].block == block and not open_covers.has(other)
+        })
+    }
+
     if not opened.has(at) { overhead.push(cover.block) }
   }
 
@@ -326,11 +366,48 @@ fn over_the_hold(stow: Stow, open_covers: [Size]) -> Strips {
 }
 
 fn try_other_rows(edit call: Call, waiting: [Code], overhead: Strips) {
+  proved require waiting.all_distinct(box => box) and are_at_one_level(call.arrival.ship, waiting)
+  proved require every box in waiting {
+    call.fate_of(box) == :set_aside
+      and shuts_out(overhead, call, call.arrival.ship.level_of(box.tier))
+  }
+
+  claim call.follows(old call)
+    and leaves_the_rest(old call, call, waiting)
+    and leaves_the_covers(old call, call)
+  claim every box in waiting { is_settled(call, box) }
+
   // A row that has no place for one box has none for the next, as long as they're from one bay.
   var rows_left = List<TwoDigits>()
   for at, box in waiting {
+    invariant call.follows(old call)
+      and leaves_the_rest(old call, call, waiting[..at])
+      and leaves_the_covers(old call, call)
+    invariant every done in waiting[..at] { is_settled(call, done) }
+    invariant every other in waiting {
+      shuts_out(overhead, call, call.arrival.ship.level_of(other.tier))
+    }
+
+    invariant at == 0 or restows.has_every_row_left(call.stow, waiting[at - 1], overhead, rows_left)
+
+    prove waiting.has(box) and not waiting[..at].has(box)
     if at == 0 or box.bay != waiting[at - 1].bay { rows_left = rows.all() }
     place = restows.nearest_place(call.stow, box, overhead, edit rows_left)
+    prove every other: Code {
+      call.can_put(box, other) == restows.is_open_place(call.stow, box, overhead, other)
+    } by {
+      an_open_place_can_be_reached(call, overhead, box, other)
+    }
+
+    spec before = call
     call.put_back(box, place)
+    proof a_restow_shuts_nothing_out(before, call, overhead, call.arrival.ship.level_of(box.tier))
+    prove every other: Code {
+      if restows.is_open_place(call.stow, box, overhead, other) { rows_left.has(other.row) }
+    } by {
+      if not rows_left.has(other.row) {
+        restows.a_row_keeps_its_place(before.stow, call.stow, box, box, other)
+      }
+    }
   }
 }

@@ -47,8 +47,22 @@ pub fn nearest_place(
   overhead: Strips,
   edit rows_left: List<TwoDigits>,
 ) -> Code? {
+  proved require has_every_row_left(stow, code, overhead, rows_left)
+  claim has_every_row_left(stow, code, overhead, rows_left)
+  claim if result is some(place) {
+    rows_left.has(place.row) and is_open_place(stow, code, overhead, place) and every other: Code {
+      if is_open_place(stow, code, overhead, other) {
+        is_no_farther(stow.ship, code, place.row, other.row)
+      }
+    }
+  } else {
+    every place: Code { not is_open_place(stow, code, overhead, place) }
+  }
+
   has_center_row = stow.ship.has_center_row_at(code)
   while rows_left.min_by(row => (rows.distance(code.row, row, has_center_row), row)) is some(row) {
+    invariant has_every_row_left(stow, code, overhead, rows_left)
+
     if place_for(stow, Code { ..code, row }) is some(place)
         and not overhead.has_any_above(stow.ship.block_of(place)) {
       return place
@@ -84,11 +98,59 @@ pub spec fn is_place_for(stow: Stow, code: Code, place: Code) -> Bool {
     and is_held_up(stow, place, :aft)
 }
 
+pub spec fn is_open_place(stow: Stow, code: Code, overhead: Strips, place: Code) -> Bool {
+  is_place_for(stow, code, place) and not overhead.has_any_above(stow.ship.block_of(place))
+}
+
+// Whether no row that's been dropped from `rows_left` has a place.
+pub spec fn has_every_row_left(
+  stow: Stow,
+  code: Code,
+  overhead: Strips,
+  rows_left: [TwoDigits],
+) -> Bool {
+  every place: Code {
+    if is_open_place(stow, code, overhead, place) { rows_left.has(place.row) }
+  }
+}
+
 // Whether `row` is nearer to `code` than `other` is, or as near and with no higher a number.
 pub spec fn is_no_farther(ship: Ship, code: Code, row: TwoDigits, other: TwoDigits) -> Bool {
   to_row = (ship.offset(Code { ..code, row }) - ship.offset(code)).abs()
   to_other = (ship.offset(Code { ..code, row: other }) - ship.offset(code)).abs()
   to_row < to_other or (to_row == to_other and row <= other)
+}
+
+// A row's place depends on no other row, and is the same for every box of that bay and level.
+pub proof fn a_row_keeps_its_place(before: Stow, after: Stow, box: Code, next: Code, place: Code) {
+  require identical(after.ship, before.ship), box.bay == next.bay
+  require before.ship.level_of(box.tier) == before.ship.level_of(next.tier)
+  require every code: Code {
+    if code.row == place.row { after.has(code) == before.has(code) }
+  }
+
+  claim is_place_for(after, next, place) == is_place_for(before, box, place)
+
+  prove every code, _ in before.counts { code.row != place.row or after.has(code) }
+  prove every code, _ in after.counts { code.row != place.row or before.has(code) }
+  prove every other: Code {
+    is_free_for(after, Code { ..next, row: place.row }, other)
+      == is_free_for(before, Code { ..box, row: place.row }, other)
+  }
+
+  prove is_lowest_free(after, Code { ..next, row: place.row }, place)
+    == is_lowest_free(before, Code { ..box, row: place.row }, place)
+  prove is_held_up(after, place, :fore) == is_held_up(before, place, :fore)
+  prove is_held_up(after, place, :aft) == is_held_up(before, place, :aft)
+}
+
+pub proof fn the_own_row_is_nearest(ship: Ship, code: Code, other: TwoDigits) {
+  claim is_no_farther(ship, code, code.row, other)
+
+  has_center_row = ship.has_center_row_at(code)
+  prove ship.offset(Code { ..code, row: other }) == rows.offset(other, has_center_row)
+  prove other == code.row
+    or rows.offset(other, has_center_row) != rows.offset(code.row, has_center_row)
 }
 
 pub proof fn a_restow_keeps_the_stow_sound(before: Stow, after: Stow, code: Code, place: Code) {

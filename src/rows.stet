@@ -4,7 +4,11 @@ import ./codes { TwoDigits }
 
 pub type Side = port | starboard
 
-pub fn all() -> List<TwoDigits> { List.filled_by(100, row => TwoDigits(row)) }
+pub fn all() -> List<TwoDigits> {
+  claim every row: TwoDigits { result.has(row) }
+
+  List.filled_by(100, row => TwoDigits(row))
+}
 
 // Returns none for the center row.
 pub fn side_of(row: TwoDigits) -> Side? {

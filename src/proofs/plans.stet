@@ -138,3 +138,104 @@ proof fn a_free_place_can_be_reached(call: Call, boxes: [Code], box: Code, place
     restows.a_box_keeps_its_covers(call.stow, box, place, cover)
   }
 }
+
+spec fn is_over_the_hold(stow: Stow, open_covers: [Size], block: Block) -> Bool {
+  if block.code is some(code) {
+    stow.has(code) and stow.ship.level_of(code.tier) == :deck and block == stow.ship.block_of(code)
+  } else {
+    any at, cover in stow.ship.covers { cover.block == block and not open_covers.has(at) }
+  }
+}
+
+// Whether the covers allow a place and, if it's in the hold, no deck box is over it.
+spec fn is_in_the_open(call: Call, place: Code) -> Bool {
+  ship = call.arrival.ship
+  call.covers_allow(place) and every upper, _ in call.stow.counts {
+    if ship.level_of(place.tier) == :hold and ship.level_of(upper.tier) == :deck {
+      not ship.is_over(upper, place)
+    }
+  }
+}
+
+// Whether `overhead` is above just those places of one level that aren't in the open.
+spec fn shuts_out(overhead: Strips, call: Call, level: Level) -> Bool {
+  ship = call.arrival.ship
+  every place: Code {
+    if ship.fits(place) and ship.level_of(place.tier) == level {
+      overhead.has_any_above(ship.block_of(place)) == not is_in_the_open(call, place)
+    }
+  }
+}
+
+proof fn the_deck_and_covers_shut_out_the_hold(call: Call, covers: [Size], overhead: Strips) {
+  require every cover: Size { call.is_open(cover) == covers.has(cover) }
+  require every block: Block {
+    overhead.has(block) == is_over_the_hold(call.stow, covers, block)
+  }
+
+  claim shuts_out(overhead, call, :hold)
+
+  ship = call.arrival.ship
+  prove every place: Code {
+    if ship.fits(place) and ship.level_of(place.tier) == :hold {
+      overhead.has_any_above(ship.block_of(place)) == not is_in_the_open(call, place)
+    }
+  } by {
+    if ship.fits(place) and ship.level_of(place.tier) == :hold {
+      prove every cover: Size { not ship.is_on_cover(place, cover) } by {
+        ships.the_deck_is_on_the_covers(ship, place, cover)
+      }
+
+      prove every upper, _ in call.stow.counts {
+        if ship.level_of(upper.tier) == :deck { overhead.has(ship.block_of(upper)) }
+      }
+
+      prove every at, cover in ship.covers { call.is_open(at) or overhead.has(cover.block) }
+      prove is_in_the_open(call, place) or overhead.has_any_above(ship.block_of(place))
+      prove every block: Block {
+        if overhead.has(block) and block.is_above(ship.block_of(place)) {
+          not is_in_the_open(call, place)
+        }
+      }
+    }
+  }
+}
+
+proof fn a_restow_shuts_nothing_out(before: Call, after: Call, overhead: Strips, level: Level) {
+  require after.follows(before),
+    leaves_the_covers(before, after),
+    shuts_out(overhead, before, level)
+  require every code: Code {
+    after.stow.has(code) == before.stow.has(code)
+      or before.arrival.ship.level_of(code.tier) == level
+  }
+
+  claim shuts_out(overhead, after, level)
+
+  prove every place: Code {
+    if before.arrival.ship.level_of(place.tier) == level {
+      is_in_the_open(after, place) == is_in_the_open(before, place)
+    }
+  }
+}
+
+proof fn nothing_shuts_out_the_deck(call: Call, overhead: Strips) {
+  require every cover: Size { not call.is_open(cover) }
+  require every block: Block { not overhead.has(block) }
+  claim shuts_out(overhead, call, :deck)
+}
+
+proof fn an_open_place_can_be_reached(call: Call, overhead: Strips, box: Code, place: Code) {
+  require shuts_out(overhead, call, call.arrival.ship.level_of(box.tier))
+  claim call.can_put(box, place) == restows.is_open_place(call.stow, box, overhead, place)
+
+  moved = Code { ..box, row: place.row }
+  if not restows.is_free_for(call.stow, moved, place) { return }
+  prove every upper, _ in call.stow.counts {
+    if call.stow.ship.is_over(upper, place) {
+      call.stow.ship.level_of(upper.tier) == :deck and call.stow.ship.level_of(place.tier) == :hold
+    }
+  } by {
+    restows.only_the_deck_is_over_a_free_place(call.stow, moved, place, upper)
+  }
+}
