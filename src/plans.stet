@@ -305,7 +305,6 @@ fn put_back(edit call: Call, boxes: [Code]) -> List<Code> {
       rising[..at].has(other) and call.fate_of(other) == :set_aside
     }
 
-    invariant waiting.all_distinct(other => other)
     invariant is_deck_clear_over(call.stow, boxes)
 
     prove boxes.has(box) and not rising[..at].has(box)

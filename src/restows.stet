@@ -138,19 +138,12 @@ pub proof fn a_row_keeps_its_place(before: Stow, after: Stow, box: Code, next: C
       == is_free_for(before, Code { ..box, row: place.row }, other)
   }
 
-  prove is_lowest_free(after, Code { ..next, row: place.row }, place)
-    == is_lowest_free(before, Code { ..box, row: place.row }, place)
   prove is_held_up(after, place, :fore) == is_held_up(before, place, :fore)
   prove is_held_up(after, place, :aft) == is_held_up(before, place, :aft)
 }
 
 pub proof fn the_own_row_is_nearest(ship: Ship, code: Code, other: TwoDigits) {
   claim is_no_farther(ship, code, code.row, other)
-
-  has_center_row = ship.has_center_row_at(code)
-  prove ship.offset(Code { ..code, row: other }) == rows.offset(other, has_center_row)
-  prove other == code.row
-    or rows.offset(other, has_center_row) != rows.offset(code.row, has_center_row)
 }
 
 pub proof fn a_restow_keeps_the_stow_sound(before: Stow, after: Stow, code: Code, place: Code) {

@@ -182,9 +182,7 @@ proof fn the_deck_and_covers_shut_out_the_hold(call: Call, covers: [Size], overh
     }
   } by {
     if ship.fits(place) and ship.level_of(place.tier) == :hold {
-      prove every cover: Size { not ship.is_on_cover(place, cover) } by {
-        ships.the_deck_is_on_the_covers(ship, place, cover)
-      }
+      prove every cover: Size { not ship.is_on_cover(place, cover) }
 
       prove every upper, _ in call.stow.counts {
         if ship.level_of(upper.tier) == :deck { overhead.has(ship.block_of(upper)) }
