@@ -93,9 +93,20 @@ the bow aft. It clears the deck, opens the covers, clears the hold, and then doe
 come off from the highest tier and go back from the lowest, and within a tier by code.
 
 A box goes back in its own bay, row and level, at the lowest tier that's free. If it would be
-unsupported there, as a long box is over uneven stacks, it stays on the quay, and its step is
-`no place for 020184`. `sail` ends with a line such as `no place for 020184:DEHAM` for each, so its
-list is refused until you've placed them. Both commands warn of the first, and exit with 1.
+unsupported there, as a long box is over uneven stacks, it waits until the other boxes of its
+section and level have gone back. In the hold, that's before the covers close. The waiting boxes are
+then taken one at a time, lowest old tier first and then by code.
+
+Each goes to the nearest row of its own bay and level that has a place for it, which is the row's
+lowest free tier if the box is supported there. It may stand on any box, whatever that one's port.
+Rows are counted as they lie across the ship, over the centerline too, and of two that are equally
+near, the lower number wins. A place that's under a closed cover or a deck box is passed over, since
+nothing more is lifted to reach it. The step is the usual one, as in `put back 020184 at 020282`,
+with no warning, and `sail` lists the box at its new position.
+
+If no row has a place, the box stays on the quay, and its step is `no place for 020184`. `sail` ends
+with a line such as `no place for 020184:DEHAM` for each, so its list is refused until you've placed
+them. Both commands warn of the first, and exit with 1.
 
 A port that's badly formed, or that no box has, is refused with 2. Otherwise, if `check` finds
 problems, both commands say how many, print nothing, and exit with 1.
@@ -136,9 +147,10 @@ Proved, for any profile and any list of positions, once they've been split into 
   another box or a closed cover, no box stands on an open cover, and the stow never has an overlap
   or an unsupported box. Every cover is closed at the end.
 - **A plan's boxes.** Exactly the port's boxes are discharged, each once. Any other comes off only
-  if it's in the way, and then goes back at the lowest free tier of its bay, row and level, unless
-  it would be unsupported there. It's on board at the end, once and with its own port, or else it
-  has a `no place` step.
+  if it's in the way, and never changes its bay or its level. It goes back in the nearest row whose
+  lowest free tier, at that step, supports it and isn't under a box or a closed cover. Its own row
+  is the nearest, and a tie goes to the lower number. It's on board at the end, once and with its
+  own port, or else it has a `no place` step, and at that step there was no such row.
 - **What's printed.** Unless output is lost, `describe` prints a line for each different code,
   `check` a line for each problem, and `lift` just its list. `check`, and `lift` of a listed box,
   then exit with 1 if the stow has an overlap or an unsupported box. So does `lift` if the ship has
@@ -162,13 +174,17 @@ The proofs stop there, and these are only tested:
 - What the warnings say, their order, and which box they name.
 - Which of the workable orders a plan takes, that it opens no cover without need, and the order of
   `sail`'s lines.
+- That a box with no place in its own row waits for the others, and the order of those that wait. So
+  it's also only tested that a box which moves to another row never takes a place that another would
+  have had in its own.
 
 All five commands are also compared with a simple grid model, on generated ships and stows. Those
 have stacks that begin at different tiers, a center row in only some bays, bulkheads, boxes that
 stand on two covers, boxes that are covered at only one end and repeated codes, and a test checks
-that each of those comes up. The same goes for calls with several sections, with boxes that
-go back lower and with boxes that have no place. The model also says which `cover` lines should be
-refused. The commands are run on the largest ship that six digits can number, too.
+that each of those comes up. The same goes for calls with several sections, with boxes that go back
+lower or in another row, with places that are passed over and with boxes that have no place. The
+model also says which `cover` lines should be refused. The commands are run on the largest ship that
+six digits can number, too.
 
 Checked at run time, with a panic if a bug broke them: that a ship gets no stacks after its first
 cover, that only a box on board is asked for its neighbors, and that only a place on the ship is
