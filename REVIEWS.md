@@ -1,0 +1,54 @@
+# Reviews
+
+## 2027-01-07, of f274448 (trying another row)
+**No bug found.**
+
+### What was tried
+- All five commands against a new model, written outside the project, on 6,000 generated ships and
+  16,486 port calls. They had uneven hulls, missing rows and covers, seams, bulkheads, and bays,
+  rows and tiers up to the highest numbers. Of the waiting boxes, 2,633 changed rows, 2,643 had no
+  place, and 671 passed over a place that was out of reach. Every plan, list and exit code agreed.
+- The same calls with the build from before the ticket. Only its `no place` steps changed, so each
+  box that had a place kept it.
+- Odd files: byte order marks, UTF-16, bad UTF-8, control characters, bad ports, a 100 MB line, the
+  same content twice, the two files swapped or cut short, folders, links, pipes, closed input and
+  output, a full disk, and `sail` piped into itself.
+- The largest ship, with up to 55,000 waiting hold boxes, and with no covers, 25 or 127,500. Each
+  call took under half a second.
+
+### For the owner to decide
+None of these breaks a rule, but each could hurt a user. The first four use this ship:
+
+    hold bays 01-03 rows 01-04 tiers 02-04
+    deck bays 01-03 rows 01-04 tiers 82-84
+    cover bays 01-03 from row 01 to row 03
+    cover bays 01-03 from row 04 to row 02
+
+1. **Should a plan warn when it puts a box where no cover is?** (Question 2 in NOTES.md.) Forget the
+   last line, and discharge NLRTM from `010102:NLRTM 030102 020104:DEHAM 020482`. The plan says
+   `put back 020104 at 020202` and exits with 0, though that's under the forgotten cover, which is
+   closed and loaded. With the line, the box goes to 020302. This risk is new with the ticket.
+2. **Should a plan lift more to reach a place?** (Question 1 in NOTES.md.) With
+   `010102:NLRTM 030102 020104 010302`, it says `no place for 020104`, though the port side of the
+   hold is empty. It warns, but doesn't say that opening a cover would help.
+3. **Where two covers share a row, does each reach across all of it?** Give the deck rows 00-04, and
+   let both covers end at row 00. Hold row 01 is wholly to starboard, but counts as under the port
+   cover too. So `010302:NLRTM 030302 020304` gets `no place for 020304` beside an empty row 01, and
+   `lift` of 020102 lists 020482. That's safe, but needless if the seam is on the centerline.
+4. **Are the two silent cases of a forgotten cover still acceptable?** They were settled for `lift`,
+   and whole plans now rest on them. Both exit with 0.
+   - Give the hold rows 00-04, and forget the last line. The plan for `020002:NLRTM 020482` takes
+     020002 from half under the closed port cover.
+   - Cut examples/feeder.ship short after its `deck` line. The plan for NLRTM in examples/voyage.txt
+     works the hold with no cover opened, and with 010482 still on the hatch.
+5. **Should `sail` print a line that gets its list refused when it fails?** An empty list is sound,
+   as was settled. So `sail` with the mistyped port NLRTN, piped into `check`, gives `sail`'s error
+   but then `no problems in 0 boxes` and 0. Nor is a list noticed that's cut short just after a
+   code, which loses the later boxes and that code's port.
+6. **Should a file that isn't UTF-8 be refused?** No page gives the encoding, and bad bytes in a
+   comment are ignored. So a Latin-1 file with NEL line ends, `# list\x85010002\x85020002\x85`, is
+   one comment, and `check` says `no problems in 0 boxes` despite the overlap. In Windows text that
+   byte is an ellipsis, so ending the line there could be wrong too.
+7. **Should a one-row cover that's repeated, or lies within another, be refused?** A mistyped line
+   such as `cover bays 01-03 from row 01 to row 01` is accepted, and a plan then opens, closes and
+   counts a cover that doesn't exist.
