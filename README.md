@@ -122,18 +122,19 @@ It names the wanted box if that's uncovered, or else the first uncovered one on 
 that really is open gets the warning too. A profile with no covers doesn't get it, and nor does a
 box with half its width under a cover, so a cover that's forgotten there goes unnoticed. `describe`
 and `check` don't warn. `discharge` and `sail` warn as `lift` does, of the first uncovered box that
-the plan takes out, and before any warning of a box with no place.
+the plan takes out, and before any warning of a box with no place. They don't warn when a box moves
+to a row that no cover is over, so a plan can put a box under a cover that was forgotten.
 
 ## What's proved, and what's tested
 Proved, for any profile and any list of positions, once they've been split into lines:
 - **The ship.** If a profile is accepted, the ship has just the slots, covers and bulkheads that its
-  lines give, and each cover has its line's bays and ends at the outer sides of its two rows. Every
-  slot in the hold is below every slot on deck, and the covers are between them. No two covers share
-  more than one row in a bay.
+  lines give. Each cover spans its line's bays, and reaches to the outer sides of its two rows.
+  Every slot in the hold is below every slot on deck, and the covers are between them. No two covers
+  share more than one row in a bay.
 - **The codes.** Any six digits, and nothing else, are read as a code with those digits. A list is
-  accepted exactly when every word outside its comments is a code, with or without a colon and a
-  port, and the ship has slots in line for both ends of each, with no bulkhead between them. Each is
-  then counted as often as it's written, so none is skipped, and has just the ports written with it.
+  accepted exactly when every word outside its comments is a code that fits the ship, with or
+  without a port. A code fits if both its ends have slots, in line and with no bulkhead between
+  them. Each is counted as often as it's written, and has just the ports written with it.
 - **Overlaps.** Those found are exactly the boxes that share a short bay in the same row and tier,
   and the codes listed twice or more. Each is found once.
 - **Support.** A box is found unsupported, once, exactly when one of its ends is neither at the
@@ -143,25 +144,30 @@ Proved, for any profile and any list of positions, once they've been split into 
 - **Lifting.** A list has every box that's over the wanted one or over another on the list, directly
   or by way of a hatch cover, and no other box. It names each once, and never before a higher one,
   so the deck comes before the hold, and each box is free when its turn comes.
-- **A plan's steps.** Each can be done when its turn comes. No box is taken from or put under
-  another box or a closed cover, no box stands on an open cover, and the stow never has an overlap
-  or an unsupported box. Every cover is closed at the end.
+- **A plan's moves.** The planner makes a move only when it can be done. No box is taken from or put
+  under another box or a closed cover, no box stands on an open cover, and the stow never has an
+  overlap or an unsupported box. Every cover is closed at the end. That the printed steps are just
+  those moves, in that order, is only tested.
 - **A plan's boxes.** Exactly the port's boxes are discharged, each once. Any other comes off only
-  if it's in the way, and never changes its bay or its level. It goes back in the nearest row whose
-  lowest free tier, at that step, supports it and isn't under a box or a closed cover. Its own row
-  is the nearest, and a tie goes to the lower number. It's on board at the end, once and with its
-  own port, or else it has a `no place` step, and at that step there was no such row.
+  if it's in the way. It then sails once, with its own port, or else has a `no place` step.
+- **Where a box goes back.** It keeps its bay and its level, and goes to the nearest row that has a
+  place at that step. Its own row is the nearest, and a tie goes to the lower number. A row has a
+  place if the box would be supported at its lowest free tier, with no box or closed cover above. A
+  box gets `no place` only if no row has one at that step.
 - **What's printed.** Unless output is lost, `describe` prints a line for each different code,
-  `check` a line for each problem, and `lift` just its list. `check`, and `lift` of a listed box,
-  then exit with 1 if the stow has an overlap or an unsupported box. So does `lift` if the ship has
-  covers and the wanted box or one on its list is uncovered. Otherwise they exit with 0. A file
-  that's refused gives 2 and no output, `lift` of a box that isn't listed gives 2, and a write that
-  fails gives 3, even of the help, except to a closed pipe.
+  `check` a line for each problem, and `lift` just its list.
+- **Exit codes.** A file that's refused gives 2 and no output, and `lift` of a box that isn't listed
+  gives 2. A write that fails gives 3, except to a closed pipe. Otherwise `check` and `lift` give 1
+  if the stow has an overlap or an unsupported box. `lift` also gives 1 if the ship has covers and
+  the wanted box or one on its list is uncovered. In every other case, they and `describe` give 0.
 - **How a call ends.** `discharge` and `sail` print nothing and give 2 if no box has the port, or
   else 1 if the stow has a problem. Otherwise, unless output is lost, `discharge` prints a line for
   each step and then one more, and `sail` a line for each box that's on board or has no place. They
   then exit with 1 if a box has no place, or if the ship has covers and an uncovered box comes out,
   and otherwise with 0.
+
+In all of these, a cover is one that the profile gives. If one is forgotten, a list or a plan may
+not work on the real ship, and there isn't always a warning (see "A missing cover").
 
 The proofs stop there, and these are only tested:
 - Reading the command line, reading the files and splitting them into lines, and handing the right
@@ -174,9 +180,9 @@ The proofs stop there, and these are only tested:
 - What the warnings say, their order, and which box they name.
 - Which of the workable orders a plan takes, that it opens no cover without need, and the order of
   `sail`'s lines.
-- That a box with no place in its own row waits for the others, and the order of those that wait. So
-  it's also only tested that a box which moves to another row never takes a place that another would
-  have had in its own.
+- That a box with no place in its own row waits for the others, and so never takes the place of one
+  that could have kept its row.
+- The order in which the waiting boxes go back.
 
 All five commands are also compared with a simple grid model, on generated ships and stows. Those
 have stacks that begin at different tiers, a center row in only some bays, bulkheads, boxes that
