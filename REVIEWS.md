@@ -52,3 +52,49 @@ None of these breaks a rule, but each could hurt a user. The first four use this
 7. **Should a one-row cover that's repeated, or lies within another, be refused?** A mistyped line
    such as `cover bays 01-03 from row 01 to row 01` is accepted, and a plan then opens, closes and
    counts a cover that doesn't exist.
+
+## 2027-01-07, of b3047a2 (a second look, where the review above didn't go)
+**No bug found.**
+
+### What was tried
+- Refusals: 30,000 profiles and lists with random typing mistakes and mixed line breaks, against a
+  new model of what's refused. Every exit code, file name, line number and reason agreed.
+- Whole voyages of up to eight ports, on 800 generated ships. All 964,473 printed steps of their
+  6,366 calls were replayed on a grid. Each could be done, no cover was opened without need, and the
+  totals were right. `sail` listed just what the steps left, though its input was shuffled.
+- On 100 of those ships, the boxes set aside were just those that `lift` names, less the port's own,
+  and swapping port and starboard gave the mirror image of each lifting list.
+- The command line: missing, extra and misspelled arguments, `--`, odd codes and ports, 35 odd file
+  names, an empty environment and a deleted working folder.
+- Streams: a terminal and its hangup, a socket that's reset, non-blocking pipes, input a byte at a
+  time, line breaks at buffer boundaries, a reader or writer that stalls for 75 seconds, signals, a
+  limit on file size, and standard error closed or full.
+- Awkward large input: all million codes, a full list on the wrong ship, a million repeats, a
+  shuffled full ship with 132,450 covers, and staggered stacks that all wait. The slowest took 2 s.
+
+### For the owner to decide
+None of these breaks a rule, but each could hurt a user. Questions 1 to 7 above are still open.
+
+8. **Should a profile be questioned when part of a hold has a cover and part has none?** Stacks take
+   `rows 01-04` by number, so it's natural to write their cover as `from row 01 to row 04`. But that
+   goes by position, and leaves out row 03. Write the covers of examples/feeder.ship that way, and
+   load `020002:NLRTM 020382`. `lift` of 020002 lists nothing, and the plan opens the cover with
+   020382 still on the real one. Both exit with 0, though hold row 03 now has no cover. Unlike in
+   question 4, no line was forgotten.
+9. **Should README.md say not to save `sail`'s list over its input?** It's "ready for the next
+   port", but in `slots sail ship list NLRTM > list` the shell empties the file first. The list is
+   lost, and the only message is `no box is for NLRTM`, with 2.
+10. **Should a box's comment sail with it?** Comments are the only place for a container's number or
+    a note on its cargo. On the sample ship, with the lines `020182:NLRTM` and
+    `020184:DEHAM # reefer`, `sail` for NLRTM prints just `020182:DEHAM`. No page says that comments
+    are dropped.
+11. **Should a cover have to end at deck rows that all its bays have?** A hatch with no deck slots
+    can't be given a cover (`bay 01 has no row 01 on deck`). If the ship has other covers, each plan
+    for that hold then warns, and has no `open` step. And where the deck has rows 01-02 in bay 01
+    and 01-04 in bay 03, `cover bays 01-03 from row 04 to row 03` is refused. If it's then narrowed
+    to rows 02 and 01, or split by bay, `lift` of 010102 leaves 030382 on it and exits with 0.
+12. **Should a waiting box leave a place that a later one needs?** With
+    `deck bays 01-05 rows 01-04 tiers 82-84`, discharge NLRTM from
+    `010182:NLRTM 030182 020184 030482:NLRTM 050482 040484 050382`. The tie sends 020184 to 020282,
+    as the ticket says, and then there's `no place for 040484`. Both would fit, at 020382 and
+    040282, with nothing more lifted. So `no place` doesn't always mean that a box has to stay.
