@@ -176,8 +176,8 @@ test "lift warns when the stow has problems" with scenarios {
 
 const fore_cover = "cover bays 01-03 from row 04 to row 03"
 
-fn no_cover_warning(code: Str) -> Text {
-  "slots: don't rely on this list: no cover is over {code}\n"
+fn no_cover_warning(place: Str) -> Text {
+  "slots: don't rely on this list: no cover is over {place}\n"
 }
 
 test "lift warns of a box whose cover was forgotten, unless the profile has no covers"
@@ -621,11 +621,104 @@ test "a box isn't put under a deck box that stays on board" with scenarios {
   })
 }
 
-test "a box may move to a part of the hold that no cover is over, with no warning" with scenarios {
+fn exposed_row_warning(row: Int, bay: Int) -> Text {
+  no_cover_warning("row {row.zero_pad(2)} in bay {bay.zero_pad(2)}")
+}
+
+test "a box may move to a part of the hold that no cover is over, with a warning" with scenarios {
   with_tool(() => {
     scenarios.write_file("covered", "{profile}\ncover bays 01-03 from row 01 to row 01")
     expect run_command("sail covered - NLRTM", input: "010002:NLRTM 030002 020004:DEHAM 010102")
-      == CommandResult { stdout: lines(["010102", "020202:DEHAM", "030002"]) }
+      == CommandResult {
+        exit_code: 1,
+        stdout: lines(["010102", "020202:DEHAM", "030002"]),
+        stderr: exposed_row_warning(row: 2, bay: 1),
+      }
+  })
+}
+
+// The fore cover is written as if its rows went by number, which leaves out row 03.
+const mistyped_feeder = """
+  {profile}
+  cover bays 01-03 from row 01 to row 04
+  cover bays 05-07 from row 04 to row 03
+  bulkhead bay 04
+  """
+
+test "lift warns of a cover that misses a row, though the row is empty" with scenarios {
+  warning = exposed_row_warning(row: 3, bay: 1)
+  with_tool(() => {
+    scenarios.write_file("typo", mistyped_feeder)
+    expect run_command("lift typo - 020002", input: "020002 020382")
+      == CommandResult { exit_code: 1, stderr: warning }
+    expect run_command("lift typo - 020004", input: "020004").stderr
+      == "slots: don't rely on this list: check finds 1 problem\n{warning}"
+    expect run_command("lift typo - 030304", input: "030304").stderr == no_cover_warning("030304")
+  })
+}
+
+test "an exposed row brings no warning unless its bay's hold is worked" with scenarios {
+  with_tool(() => {
+    scenarios.write_file("typo", mistyped_feeder)
+    scenarios.write_file("list", "020002:DEHAM 020182:NLRTM 060002:NLRTM 060382")
+    expect run_command("discharge typo list NLRTM") == CommandResult {
+      stdout: lines([
+        "discharge 020182",
+        "set aside 060382",
+        "open cover bays 05-07 from row 04 to row 03",
+        "discharge 060002",
+        "close cover bays 05-07 from row 04 to row 03",
+        "put back 060382 at 060382",
+        "total: discharge 2, set aside 1, open 1",
+      ]),
+    }
+
+    expect run_command("lift typo list 020182") == CommandResult {}
+    expect run_command("check typo list") == CommandResult { stdout: "no problems in 4 boxes\n" }
+    expect run_command("describe typo list") == run_command("describe ship list")
+  })
+}
+
+const starboard_cover = "cover bays 01-03 from row 01 to row 03"
+
+fn without_port_cover(hold_rows: Str) -> Text {
+  """
+    hold bays 01-03 rows {hold_rows} tiers 02-04
+    deck bays 01-03 rows 01-04 tiers 82-84
+    {starboard_cover}
+    """
+}
+
+test "a plan that moves a box beneath a forgotten cover warns" with scenarios {
+  input = "010102:NLRTM 030102 020104:DEHAM 020482"
+  with_tool(() => {
+    scenarios.write_file("ship", without_port_cover(hold_rows: "01-04"))
+    expect run_command("discharge ship - NLRTM", input: input) == CommandResult {
+      exit_code: 1,
+      stdout: lines([
+        "open {starboard_cover}",
+        "set aside 020104",
+        "discharge 010102",
+        "put back 020104 at 020202",
+        "close {starboard_cover}",
+        "total: discharge 1, set aside 1, open 1",
+      ]),
+      stderr: exposed_row_warning(row: 2, bay: 1),
+    }
+  })
+}
+
+test "a plan that takes a box from half under a forgotten cover warns, for either of its bays"
+    with scenarios {
+  in_bay_01 = "cover bays 01 from row 02 to row 02\ncover bays 01 from row 04 to row 04"
+  (port_covers, bay) = each(("", 1), (in_bay_01, 3))
+  with_tool(() => {
+    scenarios.write_file("ship", "{without_port_cover(hold_rows: "00-04")}\n{port_covers}")
+    expect run_command("sail ship - NLRTM", input: "020002:NLRTM 020482:DEHAM") == CommandResult {
+      exit_code: 1,
+      stdout: "020482:DEHAM\n",
+      stderr: exposed_row_warning(row: 2, bay: bay),
+    }
   })
 }
 
