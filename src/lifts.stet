@@ -1,6 +1,7 @@
 // Which boxes to lift off to reach others, and in what order.
 import ./blocks { Block, Strips }
-import ./codes { Code, share_a_bay }
+import ./codes { Code, TwoDigits, fills, share_a_bay }
+import ./rows
 import ./ships { Level, Ship }
 import ./stows { Stow }
 
@@ -128,6 +129,31 @@ spec fn is_uncovered(ship: Ship, code: Code) -> Bool {
 // Whether the profile gives covers, and yet a box that has to come out of the hold is uncovered.
 pub spec fn misses_a_cover(ship: Ship, list: [Code]) -> Bool {
   not ship.covers.is_empty() and any code in list { is_uncovered(ship, code) }
+}
+
+// On a ship with covers, a bay's hold row is exposed if no cover reaches even its middle.
+spec fn is_exposed(ship: Ship, bay: Int, row: TwoDigits) -> Bool {
+  middle = rows.offset(row, ship.has_stack(:hold, bay, 0))
+  not ship.covers.is_empty() and ship.has_stack(:hold, bay, row) and not any cover in ship.covers {
+    cover.block.fore_bay <= bay <= cover.block.aft_bay
+      and cover.block.port_edge <= middle <= cover.block.starboard_edge
+  }
+}
+
+// Taking a box out of the hold works its short bays.
+spec fn works(ship: Ship, code: Code, bay: Int) -> Bool {
+  is_in(ship, :hold, code) and fills(code, bay)
+}
+
+spec fn works_an_exposed_bay(ship: Ship, list: [Code]) -> Bool {
+  any code in list {
+    any bay: TwoDigits, row: TwoDigits { works(ship, code, bay) and is_exposed(ship, bay, row) }
+  }
+}
+
+// Whether a `cover` line may be wrong or missing where the boxes on `list` come out.
+pub spec fn are_covers_in_doubt(ship: Ship, list: [Code]) -> Bool {
+  misses_a_cover(ship, list) or works_an_exposed_bay(ship, list)
 }
 
 spec fn is_in(ship: Ship, level: Level, code: Code) -> Bool {

@@ -120,7 +120,7 @@ fn lift(stow: Stow, wanted: Code) -> u8 {
     fails Stop { exit_code: 2, .. }
   } else if print_lines failed _ {
     fails Stop { exit_code: 3, .. }
-  } else if is_sound(stow) and not lifts.misses_a_cover(stow.ship, [wanted] + to_lift) {
+  } else if is_sound(stow) and not lifts.are_covers_in_doubt(stow.ship, [wanted] + to_lift) {
     succeeds and result == 0
   } else {
     fails Stop { exit_code: 1, .. }
@@ -176,7 +176,7 @@ fn plan_call(stow: Stow, port: Port) -> Call {
 spec fn needs_a_warning(call: Call) -> Bool {
   any box: Code {
     call.fate_of(box) == :no_place
-      or (call.fate_of(box) != :untouched and lifts.misses_a_cover(call.arrival.ship, [box]))
+      or (call.fate_of(box) != :untouched and lifts.are_covers_in_doubt(call.arrival.ship, [box]))
   }
 }
 

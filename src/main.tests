@@ -913,6 +913,17 @@ fn compare_check(sample: Sample) {
   expect run.stdout.lines().map(line => "{line.cut_text(" has ").0}") == expected
 }
 
+// The warning for taking these boxes off, or "" if there's none.
+fn expected_cover_warning(design: Design, boxes: [Box]) -> Text {
+  if design.covers.is_empty() { return "" }
+  if boxes.first_where(box => design.is_uncovered(box)) is some(box) {
+    return no_cover_warning(design.code(box))
+  }
+
+  exposed = design.exposed_beside(boxes).first() else return ""
+  exposed_row_warning(exposed.row, exposed.bay)
+}
+
 fn compare_lift(sample: Sample) {
   design = sample.design
   boxes = sample.boxes()
@@ -921,11 +932,7 @@ fn compare_lift(sample: Sample) {
   for wanted in boxes {
     lifted = design.to_lift(boxes, wanted)
     var warnings: Text = if count == 0 { "" } else { warning }
-    uncovered = ([wanted] + lifted).filter(box => design.is_uncovered(box))
-    if not design.covers.is_empty() and uncovered.first() is some(box) {
-      warnings.add(no_cover_warning(design.code(box)))
-    }
-
+    warnings.add(expected_cover_warning(design, [wanted] + lifted))
     expect run_command("lift ship list {design.code(wanted)}") == CommandResult {
       exit_code: if warnings.is_empty() { 0 } else { 1 },
       stdout: as_output(sample.codes(lifted)),
@@ -976,12 +983,7 @@ test "the fixed seeds have sound stows, and stows with just one problem" {
 // Returns the cargo that sails.
 fn compare_call(design: Design, arrival: Cargo, port: Str) -> Cargo {
   outcome = call_model.call(design, arrival, port)
-  var stderr = ""
-  if not design.covers.is_empty()
-      and outcome.taken_off.first_where(box => design.is_uncovered(box)) is some(box) {
-    stderr.add(no_cover_warning(design.code(box)))
-  }
-
+  var stderr = expected_cover_warning(design, outcome.taken_off)
   if outcome.without_place.first() is some(box) {
     stderr.add("slots: no place for {design.code(box)}\n")
   }

@@ -163,3 +163,12 @@ pub fn Design.is_uncovered(self, box: Box) -> Bool {
   not is_on_deck(box.layer)
     and box.bays().any(bay => @covers_meeting(@footprint(Box { ..box, bay })).is_empty())
 }
+
+// A short box in each exposed row of the bays that taking `boxes` off works, by bay and then row.
+pub fn Design.exposed_beside(self, boxes: [Box]) -> List<Box> {
+  if @covers.is_empty() { return [] }
+  worked = boxes.filter(box => not is_on_deck(box.layer)).flat_map(box => box.bays())
+  worked.sorted()
+    .flat_map(bay => List.filled_by(5, row => Box { bay, row, layer: 0 }))
+    .filter(box => not @stack(box.bay, box.row, 0).is_empty() and @is_uncovered(box))
+}

@@ -181,6 +181,8 @@ type HardCase =
   | center_row_in_some_bays
   | lifted_off_one_of_two_covers
   | covered_at_one_end
+  | covered_beside_an_exposed_row
+  | away_from_an_exposed_row
   | beside_a_bulkhead
   | listed_twice
 
@@ -197,6 +199,11 @@ fn Sample.meets(self, case: HardCase, box: Box) -> Bool {
     :lifted_off_one_of_two_covers => box.layer == deck_layer and @bridges_to_a_cover_that_stays(box)
     :covered_at_one_end =>
       @design.is_uncovered(box) and not @design.covers_meeting(@design.footprint(box)).is_empty()
+    :covered_beside_an_exposed_row =>
+      not @design.is_uncovered(box) and not @design.exposed_beside([box]).is_empty()
+    :away_from_an_exposed_row => box.layer < deck_layer
+      and @design.exposed_beside([box]).is_empty()
+      and not @design.exposed_beside(@listed).is_empty()
     :beside_a_bulkhead => box.bays().any(bay => @design.bulkheads.has(bay + 1))
     :listed_twice => @listed.count(other => other == box) > 1
   }
@@ -228,10 +235,12 @@ test "the fixed voyages meet each hard case of a call several times" {
     verbs = outcome.steps.map(step => "{step.cut(' ').0}")
     is_uncovered =
       not design.covers.is_empty() and outcome.taken_off.any(box => design.is_uncovered(box))
+    has_exposed_row = not design.exposed_beside(outcome.taken_off).is_empty()
     for (case, is_met) in [
       ("no place in the hold", outcome.without_place.any(box => box.layer < deck_layer)),
       ("no place on deck", outcome.without_place.any(box => box.layer >= deck_layer)),
       ("both warnings", is_uncovered and not outcome.without_place.is_empty()),
+      ("only a row is exposed", has_exposed_row and not is_uncovered),
       ("two covers open at once", verbs.join(" ").contains("open open")),
       ("covers in two sections", verbs.find("close") is some(at) and verbs[at..].has("open")),
       (
