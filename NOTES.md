@@ -5,9 +5,6 @@
    The ticket sends a waiting box to the nearest row with a place, but that may be under a closed
    cover or a deck box, which rule 12 forbids. It also keeps the plan's other steps and its totals.
    So such a row is passed over, even if the box then stays on the quay.
-2. Should a plan warn when a box moves to a part of the hold that no cover is over? A forgotten
-   `cover` line could hide a closed cover there. The ticket says that the step needs no warning, so
-   it gets none.
 
 ## Rules that must always hold
 1. A code is read as the place that it names: bay, row and tier, with odd rows to starboard. A code
@@ -39,6 +36,7 @@
     or changes it.
 17. Any other box that was set aside goes to the nearest row that has a place within rule 12, and
     stays on the quay only if there's none.
+18. `lift`, `discharge` and `sail` never exit with 0 if they work a bay with an exposed row.
 
 ## Other rules that a user would notice
 - If either file has a mistake, nothing is printed but the first mistake on each bad line. A
@@ -64,7 +62,7 @@
 - A cover that's one row wide never overlaps another, even if that row is in the other's middle.
   Covers that share a row are lifted separately.
 - If the stow has a problem anywhere, `lift` still prints its list, but warns and exits with 1.
-  That warning comes before the one about an uncovered box.
+  That warning comes before the one about a cover.
 - `lift` needs the box's own code. Given 010182 where 020182 stands, it refuses and names that box.
 - The code that's given to `lift` on the command line takes no port.
 - A code that's listed twice has the ports of both listings, so a call at either is refused for the

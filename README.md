@@ -118,12 +118,26 @@ and warns:
 
     slots: don't rely on this list: no cover is over 060002
 
-It names the wanted box if that's uncovered, or else the first uncovered one on the list. A hold
-that really is open gets the warning too. A profile with no covers doesn't get it, and nor does a
-box with half its width under a cover, so a cover that's forgotten there goes unnoticed. `describe`
-and `check` don't warn. `discharge` and `sail` warn as `lift` does, of the first uncovered box that
-the plan takes out, and before any warning of a box with no place. They don't warn when a box moves
-to a row that no cover is over, so a plan can put a box under a cover that was forgotten.
+It names the wanted box if that's uncovered, or else the first uncovered one on the list.
+`discharge` and `sail` warn in the same way, of the first uncovered box that the plan takes out.
+
+On a ship with covers, one of a short bay's hold rows is *exposed* if no cover is over any of its
+width in that bay, whether or not it has boxes. A command *works* the short bays of each hold box
+that's wanted, on the lifting list, discharged or set aside. If it works a bay with an exposed row,
+it prints what it would have, but exits with 1 and warns:
+
+    slots: don't rely on this list: no cover is over row 03 in bay 01
+
+It names the lowest such bay, and that bay's lowest-numbered exposed row. So a plan that moves a box
+to a row with no cover gets a warning too.
+
+There's one cover warning at most, and an uncovered box comes before an exposed row. It follows any
+warning of the stow's problems, and comes before any of a box with no place. A hold that really is
+open, or has a row that's wholly under the deck beside its hatch, gets it too. `describe` and
+`check` don't warn.
+
+**A mistake that exposes no row still gets no warning, and nor does a profile with no covers.** For
+example, a cover may leave out a deck row and yet be over half of each hold row.
 
 ## What's proved, and what's tested
 Proved, for any profile and any list of positions, once they've been split into lines:
@@ -158,13 +172,14 @@ Proved, for any profile and any list of positions, once they've been split into 
   `check` a line for each problem, and `lift` just its list.
 - **Exit codes.** A file that's refused gives 2 and no output, and `lift` of a box that isn't listed
   gives 2. A write that fails gives 3, except to a closed pipe. Otherwise `check` and `lift` give 1
-  if the stow has an overlap or an unsupported box. `lift` also gives 1 if the ship has covers and
-  the wanted box or one on its list is uncovered. In every other case, they and `describe` give 0.
+  if the stow has an overlap or an unsupported box. `lift` also gives 1 if it works a bay with an
+  exposed row, or if the ship has covers and the wanted box or one on its list is uncovered. In
+  every other case, they and `describe` give 0.
 - **How a call ends.** `discharge` and `sail` print nothing and give 2 if no box has the port, or
   else 1 if the stow has a problem. Otherwise, unless output is lost, `discharge` prints a line for
   each step and then one more, and `sail` a line for each box that's on board or has no place. They
-  then exit with 1 if a box has no place, or if the ship has covers and an uncovered box comes out,
-  and otherwise with 0.
+  then exit with 1 if a box has no place, if they work a bay with an exposed row, or if the ship has
+  covers and an uncovered box comes out, and otherwise with 0.
 
 In all of these, a cover is one that the profile gives. If one is forgotten, a list or a plan may
 not work on the real ship, and there isn't always a warning (see "A missing cover").
@@ -177,7 +192,7 @@ The proofs stop there, and these are only tested:
 - What each line of output and each error says, including the codes, the ports, the covers' names,
   the totals, the line numbers and the "2nd tier" in it, and what `check` prints when it finds no
   problems.
-- What the warnings say, their order, and which box they name.
+- What the warnings say, their order, and which box or row they name.
 - Which of the workable orders a plan takes, that it opens no cover without need, and the order of
   `sail`'s lines.
 - That a box with no place in its own row waits for the others, and so never takes the place of one

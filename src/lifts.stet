@@ -105,6 +105,71 @@ pub fn first_uncovered(ship: Ship, list: [Code]) -> Code? {
   list.first_where(code => lacks_a_cover(ship, covers, code))
 }
 
+// Returns a slot in the row to warn of, if a bay that `list` works has a row with no cover over it.
+pub fn first_exposed(ship: Ship, list: [Code]) -> Code? {
+  proved require every code in list { ship.fits(code) }
+  claim (result is not none) == works_an_exposed_bay(ship, list)
+
+  // It's in the lowest such bay, and in that bay's lowest-numbered exposed row.
+  claim if result is some(slot) {
+    works(ship, list, slot.bay) and is_exposed(ship, slot.bay, slot.row)
+  }
+
+  claim every bay: TwoDigits, row: TwoDigits {
+    if works(ship, list, bay) and is_exposed(ship, bay, row) {
+      result is some(slot) and (slot.bay, slot.row) <= (bay, row)
+    }
+  }
+
+  if ship.covers.is_empty() { return none }
+  covers = Strips.of(ship.cover_blocks())
+  worked = worked_bays(ship, list)
+  for bay in 0..100 {
+    invariant every earlier in 0..bay {
+      every row: TwoDigits { not (worked.has(earlier) and is_exposed(ship, earlier, row)) }
+    }
+
+    if worked.has(bay) and first_exposed_in(ship, covers, bay) is some(slot) { return slot }
+  }
+
+  none
+}
+
+fn worked_bays(ship: Ship, list: [Code]) -> Set<Int> {
+  proved require every code in list { ship.fits(code) }
+  claim every bay: Int { result.has(bay) == works(ship, list, bay) }
+
+  var worked = Set<Int>()
+  for at, code in list {
+    invariant every bay: Int { worked.has(bay) == works(ship, list[..at], bay) }
+
+    if ship.level_of(code.tier) == :deck { continue }
+    worked.add(code.fore_bay())
+    worked.add(code.aft_bay())
+  }
+
+  worked
+}
+
+fn first_exposed_in(ship: Ship, covers: Strips, bay: TwoDigits) -> Code? {
+  proved require bay % 2 == 1 and not ship.covers.is_empty()
+  proved require every cover: Block { covers.has(cover) == ship.has_cover(cover) }
+  claim if result is some(slot) { slot.bay == bay and is_exposed(ship, bay, slot.row) }
+  claim every row: TwoDigits {
+    if is_exposed(ship, bay, row) { result is some(slot) and slot.row <= row }
+  }
+
+  for row in 0..100 {
+    invariant every earlier: TwoDigits { earlier >= row or not is_exposed(ship, bay, earlier) }
+
+    slot = ship.bottom_of_hold(bay, row) else continue
+    prove ship.fits(slot) and is_uncovered(ship, slot) == is_exposed(ship, bay, row)
+    if lacks_a_cover(ship, covers, slot) { return slot }
+  }
+
+  none
+}
+
 fn lacks_a_cover(ship: Ship, covers: Strips, code: Code) -> Bool {
   claim if ship.fits(code) and (every cover: Block { covers.has(cover) == ship.has_cover(cover) }) {
     result == is_uncovered(ship, code)
@@ -127,7 +192,7 @@ spec fn is_uncovered(ship: Ship, code: Code) -> Bool {
 }
 
 // Whether the profile gives covers, and yet a box that has to come out of the hold is uncovered.
-pub spec fn misses_a_cover(ship: Ship, list: [Code]) -> Bool {
+spec fn misses_a_cover(ship: Ship, list: [Code]) -> Bool {
   not ship.covers.is_empty() and any code in list { is_uncovered(ship, code) }
 }
 
@@ -141,14 +206,12 @@ spec fn is_exposed(ship: Ship, bay: Int, row: TwoDigits) -> Bool {
 }
 
 // Taking a box out of the hold works its short bays.
-spec fn works(ship: Ship, code: Code, bay: Int) -> Bool {
-  is_in(ship, :hold, code) and fills(code, bay)
+spec fn works(ship: Ship, list: [Code], bay: Int) -> Bool {
+  any code in list { is_in(ship, :hold, code) and fills(code, bay) }
 }
 
 spec fn works_an_exposed_bay(ship: Ship, list: [Code]) -> Bool {
-  any code in list {
-    any bay: TwoDigits, row: TwoDigits { works(ship, code, bay) and is_exposed(ship, bay, row) }
-  }
+  any bay: TwoDigits, row: TwoDigits { works(ship, list, bay) and is_exposed(ship, bay, row) }
 }
 
 // Whether a `cover` line may be wrong or missing where the boxes on `list` come out.

@@ -141,9 +141,7 @@ fn lift(stow: Stow, wanted: Code) -> u8 {
     warnings.push(wording.doubt(wording.problems_found(problem_count)))
   }
 
-  if lifts.first_uncovered(stow.ship, [wanted] + list) is some(code) {
-    warnings.push(wording.no_cover_warning(code))
-  }
+  if wording.cover_warning(stow.ship, [wanted] + list) is some(warning) { warnings.push(warning) }
 
   if warnings.is_empty() { return exit_ok }
   fail Stop { exit_code: exit_bad_stow, messages: warnings }
@@ -184,8 +182,8 @@ fn warn_about(call: Call) {
   claim if needs_a_warning(call) { fails Stop { exit_code: 1, .. } } else { succeeds }
 
   var warnings = List<Text>()
-  if lifts.first_uncovered(call.arrival.ship, call.taken_off()) is some(box) {
-    warnings.push(wording.no_cover_warning(box))
+  if wording.cover_warning(call.arrival.ship, call.taken_off()) is some(warning) {
+    warnings.push(warning)
   }
 
   if call.without_place().first() is some(box) { warnings.push("no place for {box}") }

@@ -180,6 +180,10 @@ fn no_cover_warning(place: Str) -> Text {
   "slots: don't rely on this list: no cover is over {place}\n"
 }
 
+fn exposed_row_warning(row: Int, bay: Int) -> Text {
+  no_cover_warning("row {row.zero_pad(2)} in bay {bay.zero_pad(2)}")
+}
+
 test "lift warns of a box whose cover was forgotten, unless the profile has no covers"
     with scenarios {
   with_tool(() => {
@@ -222,9 +226,17 @@ test "a box with half its width under a cover is covered, and one beside it isn'
   with_tool(() => {
     scenarios.write_file("covered", "{profile}\ncover bays 01 from row 01 to row 05")
     scenarios.write_file("list", "010002 010202")
-    expect run_command("lift covered list 010002") == CommandResult {}
+    expect run_command("lift covered list 010002")
+      == CommandResult { exit_code: 1, stderr: exposed_row_warning(row: 2, bay: 1) }
     expect run_command("lift covered list 010202")
       == CommandResult { exit_code: 1, stderr: no_cover_warning("010202") }
+  })
+}
+
+test "a row with half its width under a cover isn't exposed" with scenarios {
+  with_tool(() => {
+    scenarios.write_file("covered", "{profile}\n{fore_cover}")
+    expect run_command("lift covered - 010404", input: "010404") == CommandResult {}
   })
 }
 
@@ -621,10 +633,6 @@ test "a box isn't put under a deck box that stays on board" with scenarios {
   })
 }
 
-fn exposed_row_warning(row: Int, bay: Int) -> Text {
-  no_cover_warning("row {row.zero_pad(2)} in bay {bay.zero_pad(2)}")
-}
-
 test "a box may move to a part of the hold that no cover is over, with a warning" with scenarios {
   with_tool(() => {
     scenarios.write_file("covered", "{profile}\ncover bays 01-03 from row 01 to row 01")
@@ -762,8 +770,10 @@ test "each line for a one-row cover is a cover of its own" with scenarios {
   with_tool(() => {
     scenarios.write_file("covered", "{profile}\n{cover}\n{cover}")
     expect run_command("discharge covered - NLRTM", input: "010002:NLRTM") == CommandResult {
+      exit_code: 1,
       stdout: "open {cover}\nopen {cover}\ndischarge 010002\nclose {cover}\nclose {cover}\n"
         + "total: discharge 1, set aside 0, open 2\n",
+      stderr: exposed_row_warning(row: 2, bay: 1),
     }
   })
 }

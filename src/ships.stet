@@ -445,6 +445,17 @@ pub fn Ship.is_bottom_slot(self, bay: Int, row: Int, tier: Int) -> Bool {
   @stack_at(bay, row, tier) is some(tiers) and tier == tiers.first
 }
 
+// Returns the lowest slot of a short bay's hold row, or none if the bay has no such row.
+pub fn Ship.bottom_of_hold(self, bay: TwoDigits, row: TwoDigits) -> Code? {
+  claim (result is not none) == @has_stack(:hold, bay, row)
+  claim if result is some(slot) {
+    slot.bay == bay and slot.row == row and @has_slot_in(:hold, bay, row, slot.tier)
+  }
+
+  tiers = try @stacks.get(Stack { level: :hold, bay, row })
+  Code { bay, row, tier: tiers.first }
+}
+
 // A bay's hold and its deck can differ in this.
 fn Ship.has_center_row(self, bay: Int, level: Level) -> Bool {
   claim result == @has_stack(level, bay, 0)

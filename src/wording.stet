@@ -1,6 +1,7 @@
 // Puts places, problems and plans into words.
 import ./calls { Call, Step }
 import ./codes { Code, End }
+import ./lifts
 import ./problems { Gap, Overlap }
 import ./rows { Side }
 import ./ships { Ship }
@@ -80,7 +81,15 @@ pub fn problems_found(count: Int) -> Text { "check finds {count.with_noun("probl
 // A warning that a list may leave out boxes that are in the way.
 pub fn doubt(reason: Str) -> Text { "don't rely on this list: {reason}" }
 
-pub fn no_cover_warning(code: Code) -> Text { doubt("no cover is over {code}") }
+// Returns the one warning about covers, if any, for taking these boxes off.
+pub fn cover_warning(ship: Ship, boxes: [Code]) -> Text? {
+  proved require every box in boxes { ship.fits(box) }
+  claim (result is not none) == lifts.are_covers_in_doubt(ship, boxes)
+
+  if lifts.first_uncovered(ship, boxes) is some(box) { return doubt("no cover is over {box}") }
+  slot = try lifts.first_exposed(ship, boxes)
+  doubt("no cover is over row {slot.row.zero_pad(2)} in bay {slot.bay.zero_pad(2)}")
+}
 
 fn overlap_line(overlap: Overlap) -> Text {
   bay = overlap.fore.aft_bay()
