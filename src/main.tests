@@ -164,6 +164,54 @@ test "two covers may meet under one row, but not lie on each other" with scenari
   })
 }
 
+const narrow_bow = """
+  hold bays 01-03 rows 01-02 tiers 02-04
+  deck bays 01 rows 01-02 tiers 82-84
+  deck bays 03 rows 01-04 tiers 82-84
+  """
+
+test "every box on a cover comes off, where the deck narrows over it" with scenarios {
+  with_tool(() => {
+    scenarios.write_file("ship", "{narrow_bow}\n{fore_cover}")
+    scenarios.write_file("list", "010102:NLRTM 030382 030384 010282")
+    expect run_command("lift ship list 010102")
+      == CommandResult { stdout: lines(["030384", "010282", "030382"]) }
+    expect run_command("discharge ship list NLRTM") == CommandResult {
+      stdout: lines([
+        "set aside 030384",
+        "set aside 010282",
+        "set aside 030382",
+        "open {fore_cover}",
+        "discharge 010102",
+        "close {fore_cover}",
+        "put back 010282 at 010282",
+        "put back 030382 at 030382",
+        "put back 030384 at 030384",
+        "total: discharge 1, set aside 3, open 1",
+      ]),
+    }
+  })
+}
+
+test "a cover has its full width over the hold, in a bay whose deck is narrower" with scenarios {
+  with_tool(() => {
+    scenarios.write_file("ship", "{narrow_bow}\nhold bays 01 rows 03-04 tiers 04\n{fore_cover}")
+    expect run_command("lift ship - 010304", input: "010304 030482")
+      == CommandResult { stdout: "030482\n" }
+  })
+}
+
+test "a cover is refused for a row that none of its bays has, and not for the other"
+    with scenarios {
+  with_tool(() => {
+    scenarios.write_file("ship", "{narrow_bow}\ncover bays 01-03 from row 04 to row 05")
+    expect run_command("check ship -", input: "010102") == CommandResult {
+      exit_code: 2,
+      stderr: "slots: ship: line 4: bays 01-03 have no row 05 on deck\n",
+    }
+  })
+}
+
 test "lift warns when the stow has problems" with scenarios {
   with_tool(() => {
     expect run_command("lift ship - 010182", input: "010182 010186 010186") == CommandResult {
