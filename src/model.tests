@@ -88,11 +88,14 @@ pub fn Design.has_room_for(self, box: Box) -> Bool {
     and not @bulkheads.has(box.bay)
 }
 
+pub fn Design.has_deck_row(self, bay: Int, row: Int) -> Bool {
+  not @stack(bay, row, deck_layer).is_empty()
+}
+
 pub fn Design.can_have(self, cover: Cover) -> Bool {
   @are_in_line(cover.bays, deck_layer)
-    and cover.bays.all(bay => {
-      [cover.from_row, cover.to_row].all(row => not @stack(bay, row, deck_layer).is_empty())
-    })
+    and cover.bays.all(bay => @stacks_around(deck_layer).any(given => given.bays.has(bay)))
+    and [cover.from_row, cover.to_row].all(row => cover.bays.any(bay => @has_deck_row(bay, row)))
     and not @covers.any(other => @share_two_rows(cover, other))
 }
 

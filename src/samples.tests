@@ -61,7 +61,8 @@ pub fn draw_design(edit rng: Rng) -> Design {
 
     // Some are cut into one for each bay, so that a long box can stand on two.
     if rng.below(3) == 0 {
-      for bay in cover.bays { design.covers.push(Cover { ..cover, bays: [bay] }) }
+      parts = cover.bays.map(bay => Cover { ..cover, bays: [bay] })
+      design.covers += parts.filter(part => design.can_have(part))
     } else {
       design.covers.push(cover)
     }
@@ -180,6 +181,7 @@ type HardCase =
   | across_a_step
   | center_row_in_some_bays
   | lifted_off_one_of_two_covers
+  | on_a_cover_where_the_deck_widens
   | covered_at_one_end
   | covered_beside_an_exposed_row
   | away_from_an_exposed_row
@@ -197,6 +199,7 @@ fn Sample.meets(self, case: HardCase, box: Box) -> Bool {
         and @design.strips(other.bays()[0], box.layer) != @design.strips(box.bays()[0], box.layer)
     })
     :lifted_off_one_of_two_covers => box.layer == deck_layer and @bridges_to_a_cover_that_stays(box)
+    :on_a_cover_where_the_deck_widens => not narrowing_covers_under(@design, box).is_empty()
     :covered_at_one_end =>
       @design.is_uncovered(box) and not @design.covers_meeting(@design.footprint(box)).is_empty()
     :covered_beside_an_exposed_row =>
@@ -207,6 +210,15 @@ fn Sample.meets(self, case: HardCase, box: Box) -> Bool {
     :beside_a_bulkhead => box.bays().any(bay => @design.bulkheads.has(bay + 1))
     :listed_twice => @listed.count(other => other == box) > 1
   }
+}
+
+// The covers that end under a deck box, and have a bay whose deck lacks the box's row.
+fn narrowing_covers_under(design: Design, box: Box) -> List<Cover> {
+  design.covers_meeting(design.footprint(box)).filter(cover => {
+    box.layer >= deck_layer
+      and [cover.from_row, cover.to_row].has(box.row)
+      and cover.bays.any(bay => not design.has_deck_row(bay, box.row))
+  })
 }
 
 // Whether a box stands on two separate covers, and some box in the hold is under only one of them.
@@ -236,11 +248,13 @@ test "the fixed voyages meet each hard case of a call several times" {
     is_uncovered =
       not design.covers.is_empty() and outcome.taken_off.any(box => design.is_uncovered(box))
     has_exposed_row = not design.exposed_beside(outcome.taken_off).is_empty()
+    narrowing = cargo.keys().flat_map(box => narrowing_covers_under(design, box))
     for (case, is_met) in [
       ("no place in the hold", outcome.without_place.any(box => box.layer < deck_layer)),
       ("no place on deck", outcome.without_place.any(box => box.layer >= deck_layer)),
       ("both warnings", is_uncovered and not outcome.without_place.is_empty()),
       ("only a row is exposed", has_exposed_row and not is_uncovered),
+      ("the deck narrows", narrowing.any(cover => outcome.steps.has("open {cover.line()}"))),
       ("two covers open at once", verbs.join(" ").contains("open open")),
       ("covers in two sections", verbs.find("close") is some(at) and verbs[at..].has("open")),
       (

@@ -58,7 +58,7 @@ pub type Ship {
       and cover.block.fore_bay <= cover.block.aft_bay <= 99
   }
 
-  // Two covers share at most one row in a bay.
+  // Two covers share at most one row in a bay, counting rows that the bay's deck lacks.
   claim every at, cover in @covers {
     every earlier in @covers[..at] {
       every bay: Int, a: TwoDigits, b: TwoDigits {
@@ -72,7 +72,7 @@ pub type Ship {
 
   claim every bay in @bulkheads { bay % 2 == 0 }
 
-// Whether a bay has these two deck rows, and the cover lies under them.
+// Whether the cover lies where these two deck rows are in a bay, or where they would be.
 spec fn is_under_both(
   stacks: Map<Stack, Span>,
   cover: Block,
@@ -82,8 +82,7 @@ spec fn is_under_both(
 ) -> Bool {
   has_center_row = stacks.has(Stack { level: :deck, bay, row: 0 })
   cover.fore_bay <= bay <= cover.aft_bay and every row in [a, b] {
-    stacks.has(Stack { level: :deck, bay, row })
-      and cover.port_edge < rows.offset(row, has_center_row) < cover.starboard_edge
+    cover.port_edge < rows.offset(row, has_center_row) < cover.starboard_edge
   }
 }
 
@@ -304,10 +303,11 @@ pub fn Ship.add_cover(edit self, name: Str, bays: Span, from_row: TwoDigits, to_
   claim succeeds
     == (bays.first % 2 == 1
       and bays.last % 2 == 1
+      and (any bay: Int { bays.has_short_bay(bay) and @has_stack(:deck, bay, from_row) })
+      and (any bay: Int { bays.has_short_bay(bay) and @has_stack(:deck, bay, to_row) })
       and every bay in bays.first..=bays.last {
         if bay % 2 == 1 {
-          @has_stack(:deck, bay, from_row)
-            and @has_stack(:deck, bay, to_row)
+          (any row: TwoDigits { @has_stack(:deck, bay, row) })
             and @has_stack(:deck, bay, 0) == @has_stack(:deck, bays.first, 0)
         }
       }
