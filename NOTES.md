@@ -37,6 +37,7 @@
 17. Any other box that was set aside goes to the nearest row that has a place within rule 12, and
     stays on the quay only if there's none.
 18. `lift`, `discharge` and `sail` never exit with 0 if they work a bay with an exposed row.
+19. Every box on a cover comes off before it opens, however the deck narrows.
 
 ## Other rules that a user would notice
 - If either file has a mistake, nothing is printed but the first mistake on each bad line. A
@@ -59,6 +60,8 @@
   repeated codes, then other overlaps, then unsupported boxes.
 - A lifting list leaves out the wanted box and the hatch covers, so it's empty for a box that's
   free. Within a tier it goes by code. A box that's above a gap is still in the way.
+- A cover's refusal names a row that none of its bays has, if there is one, before a bay that has no
+  deck slots.
 - A cover that's one row wide never overlaps another, even if that row is in the other's middle.
   Covers that share a row are lifted separately.
 - If the stow has a problem anywhere, `lift` still prints its list, but warns and exits with 1.

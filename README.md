@@ -50,6 +50,10 @@ is two letters A–Z, and then three of A–Z or 0–9. Only `discharge` and `sa
   reach a box beneath it, all that stands on it comes off. Without `cover` lines, only deck boxes
   that are straight above count as being in the way. The same goes for any part of the hold that no
   cover is over, so give every cover.
+- Each of a cover's two rows has to be on deck in at least one of its bays. The cover has its full
+  width in all of them, for every rule, even where the deck is narrower. It's refused if only some
+  of its bays have a center row on deck, or if one has no deck slots at all. So a cover over a bay
+  with no deck slots can't be described.
 - Two covers that have a short bay in common may share one deck row, since a box can stand on their
   seam. If they share more, the later line is a mistake.
 - A `bulkhead` line says that an even bay doesn't exist, in the hold or on deck, so a code in it is
@@ -142,9 +146,9 @@ example, a cover may leave out a deck row and yet be over half of each hold row.
 ## What's proved, and what's tested
 Proved, for any profile and any list of positions, once they've been split into lines:
 - **The ship.** If a profile is accepted, the ship has just the slots, covers and bulkheads that its
-  lines give. Each cover spans its line's bays, and reaches to the outer sides of its two rows.
-  Every slot in the hold is below every slot on deck, and the covers are between them. No two covers
-  share more than one row in a bay.
+  lines give. Each cover spans its line's bays, and in each of them reaches to the outer sides of
+  its two rows, however the deck narrows. Every slot in the hold is below every slot on deck, and
+  the covers are between them. No two covers share more than one row in a bay.
 - **The codes.** Any six digits, and nothing else, are read as a code with those digits. A list is
   accepted exactly when every word outside its comments is a code that fits the ship, with or
   without a port. A code fits if both its ends have slots, in line and with no bulkhead between
@@ -200,12 +204,12 @@ The proofs stop there, and these are only tested:
 - The order in which the waiting boxes go back.
 
 All five commands are also compared with a simple grid model, on generated ships and stows. Those
-have stacks that begin at different tiers, a center row in only some bays, bulkheads, boxes that
-stand on two covers, boxes that are covered at only one end and repeated codes, and a test checks
-that each of those comes up. The same goes for calls with several sections, with boxes that go back
-lower or in another row, with places that are passed over and with boxes that have no place. The
-model also says which `cover` lines should be refused. The commands are run on the largest ship that
-six digits can number, too.
+have stacks that begin at different tiers, a center row in only some bays, bulkheads, decks that
+narrow over a cover, exposed rows, boxes that stand on two covers, boxes that are covered at only
+one end and repeated codes, and a test checks that each of those comes up. The same goes for calls
+with several sections, with boxes that go back lower or in another row, with places that are passed
+over and with boxes that have no place. The model also says which `cover` lines should be refused.
+The commands are run on the largest ship that six digits can number, too.
 
 Checked at run time, with a panic if a bug broke them: that a ship gets no stacks after its first
 cover, that only a box on board is asked for its neighbors, and that only a place on the ship is

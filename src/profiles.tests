@@ -82,9 +82,39 @@ test "a cover has to lie under rows that the deck has" {
   expect refusal(profile) == """
     line 4: expected a line like: cover bays 01-03 from row 04 to row 03
     line 5: give the short bays, which have odd numbers
-    line 6: bay 01 has no row 03 on deck
+    line 6: bays 01-03 have no row 03 on deck
     line 7: only some of the cover's bays have a center row on deck
     """
+}
+
+test "a cover's rows may be in different bays, but each bay needs slots on deck" {
+  profile = """
+    hold bays 01-09 rows 01-04 tiers 02
+    deck bays 01 rows 03 tiers 82
+    deck bays 03 rows 04 tiers 82
+    deck bays 07-09 rows 01-04 tiers 82
+    deck bays 09 rows 00 tiers 82
+    cover bays 01-03 from row 04 to row 03
+    cover bays 03-07 from row 04 to row 03
+    cover bays 05 from row 04 to row 03
+    cover bays 07-09 from row 00 to row 03
+    """
+  expect refusal(profile) == """
+    line 7: bay 05 has no slots on deck
+    line 8: bay 05 has no row 04 on deck
+    line 9: only some of the cover's bays have a center row on deck
+    """
+}
+
+test "covers overlap by their full width, in a bay whose deck lacks those rows" {
+  profile = """
+    deck bays 01-05 rows 01-02 tiers 82
+    deck bays 01 rows 03-06 tiers 82
+    deck bays 05 rows 03-06 tiers 82
+    cover bays 01-03 from row 03 to row 05
+    cover bays 03-05 from row 01 to row 05
+    """
+  expect refusal(profile) == "line 5: it overlaps an earlier cover by more than one row in bay 03"
 }
 
 test "a cover is refused for overlapping an earlier one, unless that was refused too" {

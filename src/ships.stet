@@ -116,7 +116,8 @@ pub type BadLayout =
   | odd_tier
   | hold_not_below_deck
   | repeated(bay: Int, row: Int)
-  | no_deck_row(bay: Int, row: Int)
+  | no_deck_row(bays: Span, row: Int)
+  | no_deck_slots(bay: Int)
   | cover_out_of_line
   | covers_overlap(bay: Int)
   | odd_bulkhead
@@ -129,7 +130,11 @@ pub BadLayout is Shown {
       :odd_tier => "tiers have even numbers, from 02 up"
       :hold_not_below_deck => "every hold tier has to be below every deck tier"
       :repeated(bay, row) => "bay {bay.zero_pad(2)} row {row.zero_pad(2)} is already given"
-      :no_deck_row(bay, row) => "bay {bay.zero_pad(2)} has no row {row.zero_pad(2)} on deck"
+      :no_deck_row(bays, row) if bays.first == bays.last =>
+        "bay {bays.first.zero_pad(2)} has no row {row.zero_pad(2)} on deck"
+      :no_deck_row(Span { first, last }, row) =>
+        "bays {first.zero_pad(2)}-{last.zero_pad(2)} have no row {row.zero_pad(2)} on deck"
+      :no_deck_slots(bay) => "bay {bay.zero_pad(2)} has no slots on deck"
       :cover_out_of_line => "only some of the cover's bays have a center row on deck"
       :covers_overlap(bay) =>
         "it overlaps an earlier cover by more than one row in bay {bay.zero_pad(2)}"
@@ -298,7 +303,22 @@ spec fn Ship.has_room_for_cover(self, bays: Span, from_row: TwoDigits, to_row: T
   }
 }
 
-// Adds a hatch cover that lies under two deck rows and all that are physically between them.
+fn Ship.has_deck_row_in(self, bays: Span, row: TwoDigits) -> Bool {
+  claim result == any bay: Int { bays.has_short_bay(bay) and @has_stack(:deck, bay, row) }
+
+  any bay in bays.first..=bays.last {
+    bay % 2 == 1 and @stacks.has(Stack { level: :deck, bay, row })
+  }
+}
+
+fn Ship.has_deck_slots(self, bay: Int) -> Bool {
+  claim result == any row: TwoDigits { @has_stack(:deck, bay, row) }
+
+  any row in 0..100 { @stacks.has(Stack { level: :deck, bay, row }) }
+}
+
+// Adds a hatch cover that lies under two deck rows and all that are physically between them. It has
+// that width in each of its bays, even in one whose deck is narrower.
 pub fn Ship.add_cover(edit self, name: Str, bays: Span, from_row: TwoDigits, to_row: TwoDigits) {
   claim succeeds
     == (bays.first % 2 == 1
@@ -325,20 +345,19 @@ pub fn Ship.add_cover(edit self, name: Str, bays: Span, from_row: TwoDigits, to_
 
   if not are_short_bays(bays) { fail BadLayout.even_bay }
 
+  for row in [from_row, to_row] {
+    if not @has_deck_row_in(bays, row) { fail BadLayout.no_deck_row(bays, row) }
+  }
+
   has_center_row = @has_center_row(bays.first, :deck)
   for bay in bays.first..=bays.last by 2 {
     invariant every done in bays.first..bay {
       if done % 2 == 1 {
-        @has_stack(:deck, done, from_row)
-          and @has_stack(:deck, done, to_row)
-          and @has_stack(:deck, done, 0) == has_center_row
+        @has_deck_slots(done) and @has_stack(:deck, done, 0) == has_center_row
       }
     }
 
-    for row in [from_row, to_row] {
-      if not @stacks.has(Stack { level: :deck, bay, row }) { fail BadLayout.no_deck_row(bay, row) }
-    }
-
+    if not @has_deck_slots(bay) { fail BadLayout.no_deck_slots(bay) }
     if @has_center_row(bay, :deck) != has_center_row { fail BadLayout.cover_out_of_line }
   }
 
