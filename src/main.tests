@@ -813,15 +813,19 @@ test "discharge names covers as the profile does, and warns of the first uncover
   })
 }
 
-test "each line for a one-row cover is a cover of its own" with scenarios {
-  cover = "cover bays 01 from row 01 to row 01"
+test "a cover that's inside another gets no plan, whichever line is later" with scenarios {
+  inner = "cover bays 01-03 from row 01 to row 01"
+  (earlier, later, bay) = each(
+    (fore_cover, inner, "01"),
+    (inner, inner, "01"),
+    ("cover bays 03 from row 03 to row 03", fore_cover, "03"),
+  )
   with_tool(() => {
-    scenarios.write_file("covered", "{profile}\n{cover}\n{cover}")
-    expect run_command("discharge covered - NLRTM", input: "010002:NLRTM") == CommandResult {
-      exit_code: 1,
-      stdout: "open {cover}\nopen {cover}\ndischarge 010002\nclose {cover}\nclose {cover}\n"
-        + "total: discharge 1, set aside 0, open 2\n",
-      stderr: exposed_row_warning(row: 2, bay: 1),
+    scenarios.write_file("covered", "{profile}\n{earlier}\n{later}")
+    expect run_command("discharge covered - NLRTM", input: "020002:NLRTM") == CommandResult {
+      exit_code: 2,
+      stderr: "slots: covered: line 5: it overlaps an earlier cover in bay {bay},"
+        + " and a cover that's one row wide can't share its row\n",
     }
   })
 }

@@ -131,6 +131,17 @@ test "a cover is refused for overlapping an earlier one, unless that was refused
     """
 }
 
+test "a one-row cover may lie beside another cover, or end to end with one" {
+  profile = """
+    deck bays 01-05 rows 01-06 tiers 82
+    cover bays 01-03 from row 01 to row 01
+    cover bays 01-03 from row 06 to row 02
+    cover bays 01-03 from row 03 to row 03
+    cover bays 05 from row 01 to row 01
+    """
+  expect refusal(profile) == "accepted"
+}
+
 test "just the covers that the model's ship can't have are refused" (seed: u64) {
   var rng = random.new(seed)
   var design = samples.draw_design(edit rng)
