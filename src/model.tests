@@ -97,7 +97,10 @@ pub fn Design.can_have(self, cover: Cover) -> Bool {
     and cover.bays.all(bay => @stacks_around(deck_layer).any(given => given.bays.has(bay)))
     and [cover.from_row, cover.to_row].all(row => cover.bays.any(bay => @has_deck_row(bay, row)))
     and not @covers.any(other => @share_two_rows(cover, other))
+    and @covers_meeting(@area(cover)).all(other => cover.is_wide() and other.is_wide())
 }
+
+fn Cover.is_wide(self) -> Bool { @from_row != @to_row }
 
 fn Design.share_two_rows(self, a: Cover, b: Cover) -> Bool {
   common = @area(a).intersection(@area(b))

@@ -70,6 +70,13 @@ pub type Ship {
     }
   }
 
+  // In no bay is one cover's whole width within another's.
+  claim every at, cover in @covers {
+    every earlier in @covers[..at] {
+      not lies_within(cover.block, earlier.block) and not lies_within(earlier.block, cover.block)
+    }
+  }
+
   claim every bay in @bulkheads { bay % 2 == 0 }
 
 // Whether the cover lies where these two deck rows are in a bay, or where they would be.
@@ -84,6 +91,14 @@ spec fn is_under_both(
   cover.fore_bay <= bay <= cover.aft_bay and every row in [a, b] {
     cover.port_edge < rows.offset(row, has_center_row) < cover.starboard_edge
   }
+}
+
+// Whether two covers have a bay in common, and all of `inner`'s width is within `outer`'s.
+spec fn lies_within(inner: Block, outer: Block) -> Bool {
+  inner.fore_bay <= outer.aft_bay
+    and outer.fore_bay <= inner.aft_bay
+    and outer.port_edge <= inner.port_edge
+    and inner.starboard_edge <= outer.starboard_edge
 }
 
 spec fn are_tiers(tiers: Span) -> Bool {
@@ -291,14 +306,17 @@ pub spec fn Ship.is_cover_for(
     }
 }
 
-// Of the rows over both a new cover and an earlier one, the first from port has to be the last too.
+// In a bay, a new cover and an earlier one share no row, or just one if both are wider than that.
 spec fn Ship.has_room_for_cover(self, bays: Span, from_row: TwoDigits, to_row: TwoDigits) -> Bool {
   from = @deck_offset(bays.first, from_row)
   to = @deck_offset(bays.first, to_row)
   every cover in @covers {
     block = cover.block
+    first_shared = max(min(from, to), block.port_edge + 1)
+    last_shared = min(max(from, to), block.starboard_edge - 1)
+    are_both_wider = from_row != to_row and block.port_edge + 1 < block.starboard_edge - 1
     if block.fore_bay <= bays.last and bays.first <= block.aft_bay {
-      max(min(from, to), block.port_edge + 1) >= min(max(from, to), block.starboard_edge - 1)
+      first_shared > last_shared or (first_shared == last_shared and are_both_wider)
     }
   }
 }
