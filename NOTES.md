@@ -38,6 +38,7 @@
     stays on the quay only if there's none.
 18. `lift`, `discharge` and `sail` never exit with 0 if they work a bay with an exposed row.
 19. Every box on a cover comes off before it opens, however the deck narrows.
+20. In no bay of an accepted profile is one cover's whole width within another's.
 
 ## Other rules that a user would notice
 - If either file has a mistake, nothing is printed but the first mistake on each bad line. A
@@ -62,16 +63,13 @@
   free. Within a tier it goes by code. A box that's above a gap is still in the way.
 - A cover's refusal names a row that none of its bays has, if there is one, before a bay that has no
   deck slots.
-- A cover that's one row wide never overlaps another, even if that row is in the other's middle.
-  Covers that share a row are lifted separately.
+- Covers that share a row are lifted separately.
 - If the stow has a problem anywhere, `lift` still prints its list, but warns and exits with 1.
   That warning comes before the one about a cover.
 - `lift` needs the box's own code. Given 010182 where 020182 stands, it refuses and names that box.
 - The code that's given to `lift` on the command line takes no port.
 - A code that's listed twice has the ports of both listings, so a call at either is refused for the
   overlap, with 1, and not for an unknown port.
-- Each `cover` line is a cover of its own. So a one-row cover that's given twice is opened, closed
-  and counted twice.
 - A box that has no place still counts as set aside. The warning about it leaves out its port, in
   `sail` too.
 - A row that a bay lacks still counts toward nearness, since it leaves a gap of its width. The

@@ -55,7 +55,8 @@ is two letters A–Z, and then three of A–Z or 0–9. Only `discharge` and `sa
   of its bays have a center row on deck, or if one has no deck slots at all. So a cover over a bay
   with no deck slots can't be described.
 - Two covers that have a short bay in common may share one deck row, since a box can stand on their
-  seam. If they share more, the later line is a mistake.
+  seam. But a cover that's one row wide may not share its row, even at the other's edge. If two
+  share more than they may, the later line is a mistake.
 - A `bulkhead` line says that an even bay doesn't exist, in the hold or on deck, so a code in it is
   refused. It takes one number, and the ship has to have slots in both bays beside it. Those bays
   and the covers are unaffected, and giving it twice is harmless.
@@ -148,7 +149,8 @@ Proved, for any profile and any list of positions, once they've been split into 
 - **The ship.** If a profile is accepted, the ship has just the slots, covers and bulkheads that its
   lines give. Each cover spans its line's bays, and in each of them reaches to the outer sides of
   its two rows, however the deck narrows. Every slot in the hold is below every slot on deck, and
-  the covers are between them. No two covers share more than one row in a bay.
+  the covers are between them. No two covers share more than one row in a bay, and in no bay is one
+  cover's whole width within another's.
 - **The codes.** Any six digits, and nothing else, are read as a code with those digits. A list is
   accepted exactly when every word outside its comments is a code that fits the ship, with or
   without a port. A code fits if both its ends have slots, in line and with no bulkhead between

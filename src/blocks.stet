@@ -26,6 +26,13 @@ pub fn Block.width_shared_with(self, other: Block) -> Int {
   max(min(@starboard_edge, other.starboard_edge) - max(@port_edge, other.port_edge), 0)
 }
 
+// Whether two blocks share the whole width of one of them, in some bay.
+pub fn Block.nests_with(self, other: Block) -> Bool {
+  @width_shared_with(other) == min(@width(), other.width())
+}
+
+fn Block.width(self) -> Int { @starboard_edge - @port_edge }
+
 // Whether this block is wholly over `lower`, so that whatever is above it is above `lower` too.
 fn Block.is_within(self, lower: Block) -> Bool {
   @height >= lower.height

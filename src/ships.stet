@@ -56,6 +56,7 @@ pub type Ship {
     cover.block.fore_bay % 2 == 1
       and cover.block.aft_bay % 2 == 1
       and cover.block.fore_bay <= cover.block.aft_bay <= 99
+      and cover.block.port_edge + rows.box_width <= cover.block.starboard_edge
   }
 
   // Two covers share at most one row in a bay, counting rows that the bay's deck lacks.
@@ -135,6 +136,7 @@ pub type BadLayout =
   | no_deck_slots(bay: Int)
   | cover_out_of_line
   | covers_overlap(bay: Int)
+  | cover_within_another(bay: Int)
   | odd_bulkhead
   | bulkhead_not_between_bays
 
@@ -153,6 +155,8 @@ pub BadLayout is Shown {
       :cover_out_of_line => "only some of the cover's bays have a center row on deck"
       :covers_overlap(bay) =>
         "it overlaps an earlier cover by more than one row in bay {bay.zero_pad(2)}"
+      :cover_within_another(bay) => "it overlaps an earlier cover in bay {bay.zero_pad(2)},"
+        + " and a cover that's one row wide can't share its row"
       :odd_bulkhead => "a bulkhead takes the even number between two short bays"
       :bulkhead_not_between_bays => "a bulkhead needs slots in both bays beside it"
     }
@@ -391,12 +395,15 @@ pub fn Ship.add_cover(edit self, name: Str, bays: Span, from_row: TwoDigits, to_
     starboard_edge: max(from, to) + rows.box_width / 2,
   }
 
-  // Two covers may share one row, since a box can stand on their seam. So there's no limit to the
-  // covers that are one row wide, and comparing each of those with all the others would be slow.
-  if from_row != to_row
-      and @covers.first_where(other => cover.width_shared_with(other.block) > rows.box_width)
-        is some(other) {
+  // Two covers may share one row, since a box can stand on their seam.
+  if @covers.first_where(other => cover.width_shared_with(other.block) > rows.box_width)
+      is some(other) {
     fail BadLayout.covers_overlap(max(cover.fore_bay, other.block.fore_bay))
+  }
+
+  // It's no seam if that row is all of one cover.
+  if @covers.first_where(other => cover.nests_with(other.block)) is some(other) {
+    fail BadLayout.cover_within_another(max(cover.fore_bay, other.block.fore_bay))
   }
 
   @covers.push(Cover { name, block: cover })

@@ -55,15 +55,30 @@ expect_lines 0 1 check divided full
 expect_lines 0 $((23 + 2 * 25)) lift divided full 999902
 expect_lines 2 0 check divided crowded
 
-# A cover that's one row wide overlaps no other, so a ship can have all 127,500 of them.
-grep -v cover ship > narrow
+# There are 127,500 covers that are one row wide. Those in a single bay come first and fill the
+# ship, so all the rest are refused.
+grep -v cover ship > doubled
 awk 'BEGIN {
-  for (fore = 1; fore <= 99; fore += 2)
-    for (aft = fore; aft <= 99; aft += 2)
+  for (reach = 0; reach <= 98; reach += 2)
+    for (fore = 1; fore + reach <= 99; fore += 2)
       for (row = 0; row <= 99; row++)
-        printf "cover bays %02d-%02d from row %02d to row %02d\n", fore, aft, row, row
-}' >> narrow
-expect_lines 0 $((23 + 50 * 25)) lift narrow full 999902
+        printf "cover bays %02d-%02d from row %02d to row %02d\n", fore, fore + reach, row, row
+}' >> doubled
+expect_lines 2 0 lift doubled full 999902
+[ "$(grep -c overlaps err)" -eq $((127500 - 5000)) ]
+
+# The longest of them fill it too.
+grep 'bays 01-99' doubled > lengthwise
+expect_lines 0 $((23 + 50 * 25)) lift lengthwise full 999902
+
+# The first 5,000 are the most covers that a ship can have.
+head -n $((2 + 5000)) doubled > narrow
+expect_lines 0 $((23 + 25)) lift narrow full 999902
+
+# Without the last of them, just the last row of the last bay is exposed.
+sed '$d' narrow > exposed
+expect_lines 1 $((23 + 25)) lift exposed full 990002
+grep -q 'no cover is over row 99 in bay 99' err
 
 # Port calls that move every box. The first discharges them all.
 sed 's/$/:NLRTM/' full > all
@@ -73,7 +88,7 @@ expect_lines 0 0 sail narrow all NLRTM
 # The second discharges the lowest tier of the hold, and sets all the rest aside.
 sed 's/02$/02:NLRTM/; /:/!s/$/:DEHAM/' full > lowest
 expect_lines 1 $((5000 + 2 * 240000 + 2 + 1)) discharge ship lowest NLRTM
-expect_lines 0 $((5000 + 2 * 240000 + 2 * 127500 + 1)) discharge narrow lowest NLRTM
+expect_lines 0 $((5000 + 2 * 240000 + 2 * 5000 + 1)) discharge narrow lowest NLRTM
 expect_lines 0 240000 sail divided lowest NLRTM
 grep -v '48$' full | sed 's/$/:DEHAM/' | cmp - out
 
