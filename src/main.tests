@@ -464,6 +464,16 @@ test "a file that's missing or wrong is named" with scenarios {
   })
 }
 
+test "a misspelled cover line is answered with the words that it could begin with" with scenarios {
+  with_tool(() => {
+    scenarios.write_file("typo", "{profile}\ncovr bays 01-03 from row 04 to row 03")
+    expect run_command("check typo -", input: "020002") == CommandResult {
+      exit_code: 2,
+      stderr: "slots: typo: line 4: expected hold, deck, cover or bulkhead, not \"covr\"\n",
+    }
+  })
+}
+
 test "a reader that goes away ends the tool with 141" with scenarios {
   with_tool(() => {
     scenarios.write_file("list", "010002")

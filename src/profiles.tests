@@ -38,7 +38,7 @@ test "every bad line is reported, by its number" {
     """
   expect refusal(profile) == """
     line 3: expected a line like: hold bays 01-07 rows 00-04 tiers 02-08
-    line 4: expected hold, deck or cover, not "hull"
+    line 4: expected hold, deck, cover or bulkhead, not "hull"
     line 5: expected two digits, not "1"
     line 6: expected two digits, not ""
     line 7: 03-01 has to begin with its lower number
