@@ -49,6 +49,33 @@ test "every bad line is reported, by its number" {
     """
 }
 
+// The word with one letter dropped, doubled or in upper case, or with a colon after it.
+fn misspellings(word: Str) -> List<Text> {
+  var found: List<Text> = ["{word}:"]
+  for at in 0..word.size {
+    letter = word[at..at + 1]
+    slips: List<Text> = ["", letter.repeat(2), letter.upper_ascii()]
+    for slip in slips { found.push("{word[..at]}{slip}{word[at + 1..]}") }
+  }
+
+  found
+}
+
+test "an unknown first word is named, whatever follows it" {
+  rest = each(
+    "",
+    "bays 01 rows 01 tiers 02",
+    "bays 1 rows 02-01 tiers 03",
+    "bays 01 from row 01 to row 02",
+    "bay 02",
+    "cover bays 01 from row 01 to row 02",
+  )
+  for word in misspellings(each("hold", "deck", "cover", "bulkhead", "020182")) {
+    expect refusal("deck bays 01-03 rows 01-02 tiers 82\n{word} {rest}")
+      == "line 2: expected hold, deck, cover or bulkhead, not \"{word}\""
+  }
+}
+
 test "a refused line leaves nothing behind for later lines to clash with" {
   profile = """
     hold bays 03 rows 01 tiers 02
