@@ -106,10 +106,11 @@ fn add_stacks(edit ship: Ship, words: [Str]) {
     }
   }
 
-  [name, "bays", bays, "rows", rows, "tiers", tiers] = words
+  // A misspelled cover or bulkhead line comes here too, so the first word is checked first.
+  level = Level.from_name(words[0])
+    else fail BadEntry { message: "expected hold, deck, cover or bulkhead, not \"{words[0]}\"" }
+  [_, "bays", bays, "rows", rows, "tiers", tiers] = words
     else fail BadEntry { message: stacks_usage }
-  level = Level.from_name(name)
-    else fail BadEntry { message: "expected hold, deck or cover, not \"{name}\"" }
   ship.add_stacks(level, parse_span(bays), parse_span(rows), parse_span(tiers)) catch BadLayout(e) {
     fail BadEntry { message: "{e}" }
   }
