@@ -1,10 +1,7 @@
 # Notes
 
 ## Open questions
-1. Should a plan open another cover, or set another deck box aside, to reach a place in the hold?
-   The ticket sends a waiting box to the nearest row with a place, but that may be under a closed
-   cover or a deck box, which rule 12 forbids. It also keeps the plan's other steps and its totals.
-   So such a row is passed over, even if the box then stays on the quay.
+None.
 
 ## Rules that must always hold
 1. A code is read as the place that it names: bay, row and tier, with odd rows to starboard. A code
@@ -74,3 +71,8 @@
   `sail` too.
 - A row that a bay lacks still counts toward nearness, since it leaves a gap of its width. The
   center row is the exception, and counts only where the box's bay and level have one.
+- A waiting box takes its nearest place even if a later one then has none.
+- Each of two covers that share a row reaches across all of that row.
+- `sail` drops the list's comments. When it refuses its input it prints nothing, which another
+  command would read as a sound, empty list.
+- Bytes in a comment that aren't UTF-8 are ignored, and don't end its line.

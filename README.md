@@ -107,7 +107,7 @@ lowest free tier if the box is supported there. It may stand on any box, whateve
 Rows are counted as they lie across the ship, over the centerline too, and of two that are equally
 near, the lower number wins. A place that's under a closed cover or a deck box is passed over, since
 nothing more is lifted to reach it. The step is the usual one, as in `put back 020184 at 020282`,
-with no warning, and `sail` lists the box at its new position.
+with no warning of its own, and `sail` lists the box at its new position.
 
 If no row has a place, the box stays on the quay, and its step is `no place for 020184`. `sail` ends
 with a line such as `no place for 020184:DEHAM` for each, so its list is refused until you've placed

@@ -1,4 +1,7 @@
 # Reviews
+Each review describes the program as it was then. The owner has since settled all twelve questions.
+Questions 1, 7 and 8, the first case of 4 and the narrowing deck of 11 led to the rules for covers
+that README.md now gives. The rest are settled as the program stood.
 
 ## 2027-01-07, of f274448 (trying another row)
 **No bug found.**
