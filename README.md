@@ -136,7 +136,7 @@ it prints what it would have, but exits with 1 and warns:
 It names the lowest such bay, and that bay's lowest-numbered exposed row. So a plan that moves a box
 to a row with no cover gets a warning too.
 
-There's one cover warning at most, and an uncovered box comes before an exposed row. It follows any
+There's one cover warning at most, which is that of an uncovered box if both apply. It follows any
 warning of the stow's problems, and comes before any of a box with no place. A hold that really is
 open, or has a row that's wholly under the deck beside its hatch, gets it too. `describe` and
 `check` don't warn.
