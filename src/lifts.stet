@@ -219,6 +219,10 @@ pub spec fn are_covers_in_doubt(ship: Ship, list: [Code]) -> Bool {
   misses_a_cover(ship, list) or works_an_exposed_bay(ship, list)
 }
 
+pub proof fn doubt_comes_from_one_box(ship: Ship, list: [Code]) {
+  claim are_covers_in_doubt(ship, list) == any code in list { are_covers_in_doubt(ship, [code]) }
+}
+
 spec fn is_in(ship: Ship, level: Level, code: Code) -> Bool {
   ship.has_slot_in(level, code.fore_bay(), code.row, code.tier)
 }

@@ -181,6 +181,7 @@ spec fn needs_a_warning(call: Call) -> Bool {
 fn warn_about(call: Call) {
   claim if needs_a_warning(call) { fails Stop { exit_code: 1, .. } } else { succeeds }
 
+  proof lifts.doubt_comes_from_one_box(call.arrival.ship, call.taken_off())
   var warnings = List<Text>()
   if wording.cover_warning(call.arrival.ship, call.taken_off()) is some(warning) {
     warnings.push(warning)

@@ -182,6 +182,7 @@ proof fn the_deck_and_covers_shut_out_the_hold(call: Call, covers: [Size], overh
     }
   } by {
     if ship.fits(place) and ship.level_of(place.tier) == :hold {
+      // A place in the hold is on no cover, so an open cover never rules it out.
       prove every cover: Size { not ship.is_on_cover(place, cover) }
 
       prove every upper, _ in call.stow.counts {
