@@ -1,41 +1,34 @@
 # Notes
 
-## Open questions
-None.
-
 ## Rules that must always hold
-1. A code is read as the place that it names: bay, row and tier, with odd rows to starboard. A code
-   that names no place on this ship is refused, and never skipped.
-2. A long box takes up both of its short bays. Any two boxes that need the same space are reported,
-   once, and no others.
-3. A box is reported as unsupported exactly when one of its ends has nothing to stand on.
-4. A box's neighbors are the boxes physically beside it, across the centerline too, whatever their
-   numbers.
-5. Once the boxes on a lifting list are off, nothing is left above the wanted box, and no box came
-   off that wasn't in the way.
-6. A lifting list never names a box twice, or before one that rests on it.
-7. The ship has the slots, covers and bulkheads that its profile gives, and no others. All of its
+1. The ship has the slots, covers and bulkheads that its profile gives, and no others. All of its
    hold is below all of its deck.
-8. `check` and `lift` never exit with 0 if the stow has an overlap or an unsupported box.
-9. On a ship with covers, `lift` never exits with 0 if the wanted box or a box on its list is
-   uncovered.
-10. No accepted profile has two covers that share more than one row in a bay.
-11. No accepted box crosses a bulkhead, and a bulkhead rules out no other box.
-12. Every step of a port call can be done when its turn comes. No box is taken from or put under
-    another box or a closed cover, no box stands on an open cover, and the stow never has an overlap
-    or an unsupported box.
-13. Exactly the port's boxes are discharged. Every other box sails once, with its own port, or is
-    named as having no place.
-14. `discharge` and `sail` print nothing for a stow with problems. They never exit with 0 if a box
-    has no place, or if the ship has covers and an uncovered box leaves the hold.
-15. No box changes its bay or its level.
-16. A box that has a place in its own row gets it. The search for another row never takes that place
-    or changes it.
-17. Any other box that was set aside goes to the nearest row that has a place within rule 12, and
-    stays on the quay only if there's none.
-18. `lift`, `discharge` and `sail` never exit with 0 if they work a bay with an exposed row.
-19. Every box on a cover comes off before it opens, however the deck narrows.
-20. In no bay of an accepted profile is one cover's whole width within another's.
+2. In no bay of an accepted profile do two covers share more than one row, or the whole width of
+   either.
+3. A code is read as the place that it names: bay, row and tier, with odd rows to starboard. A code
+   that names no place on this ship is refused, and never skipped. So is a box that crosses a
+   bulkhead, and a bulkhead rules out no other box.
+4. A long box takes up both of its short bays. Any two boxes that need the same space are reported,
+   once, and no others.
+5. A box is reported as unsupported exactly when one of its ends has nothing to stand on.
+6. A box's neighbors are the boxes physically beside it, across the centerline too, whatever their
+   numbers.
+7. Once the boxes on a lifting list are off, nothing is left above the wanted box, and no box came
+   off that wasn't in the way. The list never names a box twice, or before one that rests on it.
+8. Every step of a lifting list or a port call can be done when its turn comes. No box is taken from
+   or put under another box or a closed cover. No box stands on a cover that's open, however the
+   deck narrows. During a call, the stow never has an overlap or an unsupported box.
+9. Exactly the port's boxes are discharged. Every other box sails once, with its own port, or is
+   named as having no place.
+10. A box that was set aside keeps its bay and its level. If it has a place in its own row, it gets
+    that place, which no box from another row takes or changes. Otherwise it goes to the nearest row
+    that has a place within rule 8, and stays on the quay only if there's none.
+11. A command never exits with 0 when its answer needs attention:
+    - `check`, `lift`, `discharge` and `sail`, if the stow has an overlap or an unsupported box. The
+      last two then print nothing.
+    - `lift`, `discharge` and `sail`, if they work a bay with an exposed row, or if the ship has
+      covers and a box that has to come off, including the wanted one, is uncovered.
+    - `discharge` and `sail`, if a box has no place.
 
 ## Other rules that a user would notice
 - If either file has a mistake, nothing is printed but the first mistake on each bad line. A
