@@ -2,25 +2,17 @@
 import unicode
 import server/scenarios { CommandResult, run_command, start_command }
 import ./call_model { Cargo }
+import ./commands/fixtures {
+  aft_cover, coverless, exposed_row_warning, feeder, fore_cover, lines, mistyped_feeder, narrow_bow,
+  no_cover_warning, port_cover, starboard_cover, two_rows, voyage, with_ship, without_aft_cover,
+  without_port_cover,
+}
 import ./model { Box, Design }
 import ./samples { Sample, fixed_seeds }
 
-// The hold has a center row and the deck has none, so their rows are half a box apart.
-const profile = """
-  hold bays 01-07 rows 00-02 tiers 02-06
-  hold bays 01-07 rows 03-04 tiers 04-06
-  deck bays 01-07 rows 01-06 tiers 82-86
-  """
-
-fn with_tool(scene: fn()) {
-  scenarios.run(main, autostart: false, files: [("ship", profile)], scene)
-}
-
-fn lines(texts: [Str]) -> Text { texts.map(text => "{text}\n").join("") }
-
 test "describe puts each position into words, in the order listed" with scenarios {
   alone = "nothing to port, nothing to starboard"
-  with_tool(() => {
+  with_ship(coverless, () => {
     expect run_command("describe ship -", input: "060684 010002\n050304 # reefer\n010002")
       == CommandResult {
         stdout: lines([
@@ -33,7 +25,7 @@ test "describe puts each position into words, in the order listed" with scenario
 }
 
 test "describe finds neighbors across the centerline, with or without a center row" with scenarios {
-  with_tool(() => {
+  with_ship(coverless, () => {
     output =
       run_command("describe ship -", input: "020182 010282 030282 010102 010202 020002").stdout
     expect output.lines().map(line => "{line[..6]}:{line.cut(';').1 else ""}") == [
@@ -48,14 +40,14 @@ test "describe finds neighbors across the centerline, with or without a center r
 }
 
 test "check passes boxes that only touch" with scenarios {
-  with_tool(() => {
+  with_ship(coverless, () => {
     expect run_command("check ship -", input: "020102 050102 070102 020002 060002 020104")
       == CommandResult { stdout: "no problems in 6 boxes\n" }
   })
 }
 
 test "check reports each overlap once" with scenarios {
-  with_tool(() => {
+  with_ship(coverless, () => {
     input = "030102 020102 010102  020202 040202  070002 070002 070002"
     expect run_command("check ship -", input: input) == CommandResult {
       exit_code: 1,
@@ -71,14 +63,14 @@ test "check reports each overlap once" with scenarios {
 
 test "a box may stand on the hull's flare, on deck over an empty hold, or on two short ones"
     with scenarios {
-  with_tool(() => {
+  with_ship(coverless, () => {
     expect run_command("check ship -", input: "010304  020184 010182 030182 020186")
       == CommandResult { stdout: "no problems in 5 boxes\n" }
   })
 }
 
 test "check says which end of a box has nothing to stand on" with scenarios {
-  with_tool(() => {
+  with_ship(coverless, () => {
     input = """
       010104 010106
       010282 020284
@@ -103,7 +95,7 @@ test "check says which end of a box has nothing to stand on" with scenarios {
 }
 
 test "lift names what's above a box from the top down, and nothing else" with scenarios {
-  with_tool(() => {
+  with_ship(coverless, () => {
     scenarios.write_file("list", "010182 030182 030184 010184 020186 010382 010384 050182")
     expect run_command("lift ship list 010182") == CommandResult { stdout: "020186\n010184\n" }
     expect run_command("lift ship list 020186") == CommandResult {}
@@ -111,7 +103,7 @@ test "lift names what's above a box from the top down, and nothing else" with sc
 }
 
 test "lift clears both deck rows that straddle a hold row, and all that's on them" with scenarios {
-  with_tool(() => {
+  with_ship(coverless, () => {
     input = "010002 030002 020004 030182 010182 020184 030282 030382 050182"
     expect run_command("lift ship - 010002", input: input)
       == CommandResult { stdout: lines(["020184", "010182", "030182", "030282", "020004"]) }
@@ -119,44 +111,39 @@ test "lift clears both deck rows that straddle a hold row, and all that's on the
 }
 
 test "lift clears the hatch covers over a box in the hold, and no others" with scenarios {
-  with_tool(() => {
-    scenarios.write_file(
-      "covered",
-      """
-        {profile}
-        cover bays 01-03 from row 06 to row 02
-        cover bays 01-03 from row 05 to row 01
-        cover bays 05-07 from row 06 to row 05
-        """,
-    )
+  profile = """
+    {coverless}
+    cover bays 01-03 from row 06 to row 02
+    cover bays 01-03 from row 05 to row 01
+    cover bays 05-07 from row 06 to row 05
+    """
+  with_ship(profile, () => {
     scenarios.write_file("list", "010002 010102 010104 020682 030582 030584 010382 050182")
-    expect run_command("lift covered list 010102")
+    expect run_command("lift ship list 010102")
       == CommandResult { stdout: lines(["030584", "010382", "030582", "010104"]) }
-    expect run_command("lift covered list 010002")
+    expect run_command("lift ship list 010002")
       == CommandResult { stdout: lines(["030584", "010382", "020682", "030582"]) }
-    expect run_command("lift covered list 010382") == CommandResult {}
+    expect run_command("lift ship list 010382") == CommandResult {}
   })
 }
 
 test "a box on two covers comes off for either, and the other cover stays loaded" with scenarios {
-  with_tool(() => {
-    covers = "cover bays 01 from row 06 to row 05\ncover bays 03 from row 06 to row 05"
-    scenarios.write_file("covered", "{profile}\n{covers}")
+  covers = "cover bays 01 from row 06 to row 05\ncover bays 03 from row 06 to row 05"
+  with_ship("{coverless}\n{covers}", () => {
     scenarios.write_file("list", "010002 030002 020582 010682 030682")
-    expect run_command("lift covered list 010002") == CommandResult { stdout: "010682\n020582\n" }
-    expect run_command("lift covered list 030002") == CommandResult { stdout: "020582\n030682\n" }
+    expect run_command("lift ship list 010002") == CommandResult { stdout: "010682\n020582\n" }
+    expect run_command("lift ship list 030002") == CommandResult { stdout: "020582\n030682\n" }
   })
 }
 
 test "two covers may meet under one row, but not lie on each other" with scenarios {
   stacks = "hold bays 01-03 rows 00-04 tiers 02-04\ndeck bays 01-03 rows 00-06 tiers 82-84"
-  starboard = "cover bays 01-03 from row 00 to row 03"
-  with_tool(() => {
+  other_half = "cover bays 01-03 from row 00 to row 03"
+  with_ship("{stacks}\ncover bays 01-03 from row 04 to row 00\n{other_half}", () => {
     scenarios.write_file("list", "020402 020482 020082 020382")
-    scenarios.write_file("seam", "{stacks}\ncover bays 01-03 from row 04 to row 00\n{starboard}")
-    expect run_command("lift seam list 020402") == CommandResult { stdout: "020082\n020482\n" }
+    expect run_command("lift ship list 020402") == CommandResult { stdout: "020082\n020482\n" }
 
-    scenarios.write_file("typo", "{stacks}\ncover bays 01-03 from row 04 to row 01\n{starboard}")
+    scenarios.write_file("typo", "{stacks}\ncover bays 01-03 from row 04 to row 01\n{other_half}")
     expect run_command("lift typo list 020402") == CommandResult {
       exit_code: 2,
       stderr: "slots: typo: line 4: it overlaps an earlier cover by more than one row in bay 01\n",
@@ -164,15 +151,8 @@ test "two covers may meet under one row, but not lie on each other" with scenari
   })
 }
 
-const narrow_bow = """
-  hold bays 01-03 rows 01-02 tiers 02-04
-  deck bays 01 rows 01-02 tiers 82-84
-  deck bays 03 rows 01-04 tiers 82-84
-  """
-
 test "every box on a cover comes off, where the deck narrows over it" with scenarios {
-  with_tool(() => {
-    scenarios.write_file("ship", "{narrow_bow}\n{fore_cover}")
+  with_ship("{narrow_bow}\n{fore_cover}", () => {
     scenarios.write_file("list", "010102:NLRTM 030382 030384 010282")
     expect run_command("lift ship list 010102")
       == CommandResult { stdout: lines(["030384", "010282", "030382"]) }
@@ -194,8 +174,7 @@ test "every box on a cover comes off, where the deck narrows over it" with scena
 }
 
 test "a cover has its full width over the hold, in a bay whose deck is narrower" with scenarios {
-  with_tool(() => {
-    scenarios.write_file("ship", "{narrow_bow}\nhold bays 01 rows 03-04 tiers 04\n{fore_cover}")
+  with_ship("{narrow_bow}\nhold bays 01 rows 03-04 tiers 04\n{fore_cover}", () => {
     expect run_command("lift ship - 010304", input: "010304 030482")
       == CommandResult { stdout: "030482\n" }
   })
@@ -203,8 +182,7 @@ test "a cover has its full width over the hold, in a bay whose deck is narrower"
 
 test "a cover is refused for a row that none of its bays has, and not for the other"
     with scenarios {
-  with_tool(() => {
-    scenarios.write_file("ship", "{narrow_bow}\ncover bays 01-03 from row 04 to row 05")
+  with_ship("{narrow_bow}\ncover bays 01-03 from row 04 to row 05", () => {
     expect run_command("check ship -", input: "010102") == CommandResult {
       exit_code: 2,
       stderr: "slots: ship: line 4: bays 01-03 have no row 05 on deck\n",
@@ -213,7 +191,7 @@ test "a cover is refused for a row that none of its bays has, and not for the ot
 }
 
 test "lift warns when the stow has problems" with scenarios {
-  with_tool(() => {
+  with_ship(coverless, () => {
     expect run_command("lift ship - 010182", input: "010182 010186 010186") == CommandResult {
       exit_code: 1,
       stdout: "010186\n",
@@ -222,42 +200,33 @@ test "lift warns when the stow has problems" with scenarios {
   })
 }
 
-const fore_cover = "cover bays 01-03 from row 04 to row 03"
-
-fn no_cover_warning(place: Str) -> Text {
-  "slots: don't rely on this list: no cover is over {place}\n"
-}
-
-fn exposed_row_warning(row: Int, bay: Int) -> Text {
-  no_cover_warning("row {row.zero_pad(2)} in bay {bay.zero_pad(2)}")
-}
-
 test "lift warns of a box whose cover was forgotten, unless the profile has no covers"
     with scenarios {
-  with_tool(() => {
-    scenarios.write_file("covered", "{profile}\n{fore_cover}")
+  with_ship(without_aft_cover, () => {
     scenarios.write_file("list", "060002 060182 060382 060482")
-    expect run_command("lift covered list 060002")
+    expect run_command("lift ship list 060002")
       == CommandResult { exit_code: 1, stdout: "060182\n", stderr: no_cover_warning("060002") }
-    expect run_command("lift ship list 060002") == CommandResult { stdout: "060182\n" }
+
+    scenarios.write_file("coverless", coverless)
+    expect run_command("lift coverless list 060002") == CommandResult { stdout: "060182\n" }
   })
 }
 
 test "an uncovered box brings no warning unless it's to be lifted" with scenarios {
-  with_tool(() => {
-    scenarios.write_file("covered", "{profile}\n{fore_cover}")
+  with_ship(without_aft_cover, () => {
     scenarios.write_file("list", "010304 020182 020582 020682 060002 060182")
-    expect run_command("lift covered list 010304") == CommandResult { stdout: "020182\n020582\n" }
-    expect run_command("lift covered list 060182") == CommandResult {}
-    expect run_command("check covered list") == CommandResult { stdout: "no problems in 6 boxes\n" }
-    expect run_command("describe covered list") == run_command("describe ship list")
+    expect run_command("lift ship list 010304") == CommandResult { stdout: "020182\n020582\n" }
+    expect run_command("lift ship list 060182") == CommandResult {}
+    expect run_command("check ship list") == CommandResult { stdout: "no problems in 6 boxes\n" }
+
+    scenarios.write_file("coverless", coverless)
+    expect run_command("describe ship list") == run_command("describe coverless list")
   })
 }
 
 test "lift names the wanted box if that's uncovered, or else the first on the list" with scenarios {
-  with_tool(() => {
-    scenarios.write_file("covered", "{profile}\ncover bays 01 from row 04 to row 03")
-    expect run_command("lift covered - 010002", input: "010002 030002 020004 010382 030382")
+  with_ship("{coverless}\ncover bays 01 from row 04 to row 03", () => {
+    expect run_command("lift ship - 010002", input: "010002 030002 020004 010382 030382")
       == CommandResult {
         exit_code: 1,
         stdout: "010382\n020004\n",
@@ -265,33 +234,30 @@ test "lift names the wanted box if that's uncovered, or else the first on the li
       }
 
     scenarios.write_file("list", "010002 030002 020004 020006")
-    expect run_command("lift covered list 010002").stderr == no_cover_warning("020006")
-    expect run_command("lift covered list 030002").stderr == no_cover_warning("030002")
+    expect run_command("lift ship list 010002").stderr == no_cover_warning("020006")
+    expect run_command("lift ship list 030002").stderr == no_cover_warning("030002")
   })
 }
 
 test "a box with half its width under a cover is covered, and one beside it isn't" with scenarios {
-  with_tool(() => {
-    scenarios.write_file("covered", "{profile}\ncover bays 01 from row 01 to row 05")
+  with_ship("{coverless}\ncover bays 01 from row 01 to row 05", () => {
     scenarios.write_file("list", "010002 010202")
-    expect run_command("lift covered list 010002")
+    expect run_command("lift ship list 010002")
       == CommandResult { exit_code: 1, stderr: exposed_row_warning(row: 2, bay: 1) }
-    expect run_command("lift covered list 010202")
+    expect run_command("lift ship list 010202")
       == CommandResult { exit_code: 1, stderr: no_cover_warning("010202") }
   })
 }
 
 test "a row with half its width under a cover isn't exposed" with scenarios {
-  with_tool(() => {
-    scenarios.write_file("covered", "{profile}\n{fore_cover}")
-    expect run_command("lift covered - 010404", input: "010404") == CommandResult {}
+  with_ship(without_aft_cover, () => {
+    expect run_command("lift ship - 010404", input: "010404") == CommandResult {}
   })
 }
 
 test "lift warns of the stow's problems before an uncovered box" with scenarios {
-  with_tool(() => {
-    scenarios.write_file("covered", "{profile}\n{fore_cover}")
-    expect run_command("lift covered - 060004", input: "060004") == CommandResult {
+  with_ship(without_aft_cover, () => {
+    expect run_command("lift ship - 060004", input: "060004") == CommandResult {
       exit_code: 1,
       stderr: "slots: don't rely on this list: check finds 1 problem\n"
         + no_cover_warning("060004"),
@@ -307,14 +273,14 @@ test "lift refuses a box that isn't on board" with scenarios {
     ("050182", "050182 isn't in the list of positions"),
     ("010182", "010182 isn't in the list of positions, but its space is taken by 020182"),
   )
-  with_tool(() => {
+  with_ship(coverless, () => {
     expect run_command("lift ship - {code}", input: "020182")
       == CommandResult { exit_code: 2, stderr: "slots: {message}\n" }
   })
 }
 
 test "a list may be empty, or come from a Windows editor" with scenarios {
-  with_tool(() => {
+  with_ship(coverless, () => {
     expect run_command("describe ship -", input: "") == CommandResult {}
 
     scenarios.write_file("list", "\u{feff}010002\r\n\r\n")
@@ -324,7 +290,7 @@ test "a list may be empty, or come from a Windows editor" with scenarios {
 
 test "a comment ends with its line, however lines end" with scenarios {
   line_end = each("\n", "\r\n", "\r", "\u{85}", "\u{c}", "\n\u{c}", "\u{c}\r\n")
-  with_tool(() => {
+  with_ship(coverless, () => {
     input = ["010002 # reefer", "", "010002 # tank", ""].join(line_end)
     expect run_command("check ship -", input: input)
       == CommandResult { exit_code: 1, stdout: "overlap: 010002 is listed 2 times\n" }
@@ -338,16 +304,14 @@ test "a comment ends with its line, however lines end" with scenarios {
 }
 
 test "a comment hides no box or cover in text from a mainframe or a word processor" with scenarios {
-  with_tool(() => {
+  with_ship("{coverless}\n# Hatch 1\u{2028}{fore_cover}\n", () => {
     expect run_command("check ship -", input: "# Voyage 12\u{85}010182\u{85}010182\u{85}")
       == CommandResult { exit_code: 1, stdout: "overlap: 010182 is listed 2 times\n" }
 
     expect run_command("lift ship - 010182", input: "010182 # reefer\u{2028}010184\n")
       == CommandResult { stdout: "010184\n" }
 
-    cover = "cover bays 01-03 from row 04 to row 03"
-    scenarios.write_file("covered", "{profile}\n# Hatch 1\u{2028}{cover}\n")
-    expect run_command("lift covered - 010002", input: "010002 030382")
+    expect run_command("lift ship - 010002", input: "010002 030382")
       == CommandResult { stdout: "030382\n" }
   })
 }
@@ -367,14 +331,14 @@ test "a comment ends at each of Unicode's line breaks, and at no other character
     if breaks_a_line(character) { expected.push("\"{name}\"") }
   }
 
-  with_tool(() => {
+  with_ship(coverless, () => {
     refusals = run_command("check ship -", input: input).stderr
     expect refusals.lines().map(line => "{line.cut_text(" not ").1 else line}") == expected
   })
 }
 
 test "a code that names no place is refused, and nothing else is printed" with scenarios {
-  with_tool(() => {
+  with_ship(coverless, () => {
     expect run_command("describe ship -", input: "010002\n10002\n080102\n010082\n")
       == CommandResult {
         exit_code: 2,
@@ -389,14 +353,14 @@ test "a code that names no place is refused, and nothing else is printed" with s
 
 test "describe, check and lift answer as they would without ports" with scenarios {
   command = each("describe ship -", "check ship -", "lift ship - 020002")
-  with_tool(() => {
+  with_ship(coverless, () => {
     expect run_command(command, input: "020002:NLRTM 020004 020182:US2AB 020182:DEHAM# twice")
       == run_command(command, input: "020002 020004 020182 020182")
   })
 }
 
 test "anything but a port after the colon is a mistake in the file" with scenarios {
-  with_tool(() => {
+  with_ship(coverless, () => {
     input = "010002:\n010002:nlrtm\n010002: NLRTM\n010002:NLRTM:DEHAM\n01002:NLRTM\n090002:NLRTM"
     expect run_command("check ship -", input: input) == CommandResult {
       exit_code: 2,
@@ -413,9 +377,8 @@ test "anything but a port after the colon is a mistake in the file" with scenari
 }
 
 test "a long box is refused where only one of its bays has a center row" with scenarios {
-  with_tool(() => {
-    scenarios.write_file("mixed", "{profile}\ndeck bays 01 rows 00 tiers 82")
-    expect run_command("check mixed -", input: "020182") == CommandResult {
+  with_ship("{coverless}\ndeck bays 01 rows 00 tiers 82", () => {
+    expect run_command("check ship -", input: "020182") == CommandResult {
       exit_code: 2,
       stderr: "slots: standard input: line 1: 020182: only one of its two bays has a center row,"
         + " so their rows don't line up\n",
@@ -424,33 +387,31 @@ test "a long box is refused where only one of its bays has a center row" with sc
 }
 
 test "a bulkhead rules out its own bay and nothing else, wherever it's written" with scenarios {
-  covered = "{profile}\n{fore_cover}\ncover bays 05-07 from row 04 to row 03"
+  covered = "{coverless}\n{fore_cover}\n{aft_cover}"
   divided = each("{covered}\nbulkhead bay 04", "bulkhead bay 04\n{covered}")
   code = each("040002", "040182", "049998")
   reason = "{code}: there's a bulkhead between its two bays\n"
-  with_tool(() => {
-    scenarios.write_file("divided", divided)
-    expect run_command("check divided -", input: "020102 {code}")
+  with_ship(divided, () => {
+    expect run_command("check ship -", input: "020102 {code}")
       == CommandResult { exit_code: 2, stderr: "slots: standard input: line 1: {reason}" }
 
     scenarios.write_file("list", "020002 060002 030182 050182")
-    expect run_command("check divided list") == CommandResult { stdout: "no problems in 4 boxes\n" }
-    expect run_command("lift divided list {code}")
+    expect run_command("check ship list") == CommandResult { stdout: "no problems in 4 boxes\n" }
+    expect run_command("lift ship list {code}")
       == CommandResult { exit_code: 2, stderr: "slots: {reason}" }
   })
 }
 
 test "a cover may reach across a bulkhead" with scenarios {
-  with_tool(() => {
-    cover = "cover bays 01-07 from row 04 to row 03"
-    scenarios.write_file("divided", "{profile}\nbulkhead bay 04\n{cover}")
-    expect run_command("lift divided - 030002", input: "030002 050382")
+  cover = "cover bays 01-07 from row 04 to row 03"
+  with_ship("{coverless}\nbulkhead bay 04\n{cover}", () => {
+    expect run_command("lift ship - 030002", input: "030002 050382")
       == CommandResult { stdout: "050382\n" }
   })
 }
 
 test "a file that's missing or wrong is named" with scenarios {
-  with_tool(() => {
+  with_ship(coverless, () => {
     expect run_command(each("describe x -", "describe ship x"))
       == CommandResult { exit_code: 2, stderr: "slots: x: no such file or folder\n" }
 
@@ -465,17 +426,16 @@ test "a file that's missing or wrong is named" with scenarios {
 }
 
 test "a misspelled cover line is answered with the words that it could begin with" with scenarios {
-  with_tool(() => {
-    scenarios.write_file("typo", "{profile}\ncovr bays 01-03 from row 04 to row 03")
-    expect run_command("check typo -", input: "020002") == CommandResult {
+  with_ship("{coverless}\ncovr bays 01-03 from row 04 to row 03", () => {
+    expect run_command("check ship -", input: "020002") == CommandResult {
       exit_code: 2,
-      stderr: "slots: typo: line 4: expected hold, deck, cover or bulkhead, not \"covr\"\n",
+      stderr: "slots: ship: line 4: expected hold, deck, cover or bulkhead, not \"covr\"\n",
     }
   })
 }
 
 test "a reader that goes away ends the tool with 141" with scenarios {
-  with_tool(() => {
+  with_ship(coverless, () => {
     scenarios.write_file("list", "010002")
     process = start_command("describe ship list")
     process.close_output()
@@ -483,41 +443,19 @@ test "a reader that goes away ends the tool with 141" with scenarios {
   })
 }
 
-const feeder = """
-  {profile}
-  {fore_cover}
-  cover bays 05-07 from row 04 to row 03
-  bulkhead bay 04
-  """
-
-fn with_feeder(scene: fn()) {
-  scenarios.run(main, autostart: false, files: [("ship", feeder)], scene)
-}
-
-const voyage = """
-  060182:NLRTM 060184:NLRTM 060186:DEHAM 060002:DEHAM
-  020002:NLRTM 020004:DEHAM 020006:NLRTM
-  020382:NLRTM 020384:BEANR 010482 020582:DEHAM
-  """
-
-const left_uneven = """
-  010182:NLRTM 030182:DEHAM 020184:DEHAM 020186
-  010282:NLRTM 030282:NLRTM 020284:US2AB
-  """
-
 test "discharge works one section at a time, and moves what lift would" with scenarios {
-  with_feeder(() => {
+  with_ship(feeder, () => {
     expect run_command("discharge ship - NLRTM", input: voyage) == CommandResult {
       stdout: lines([
         "set aside 020384",
         "set aside 010482",
         "discharge 020382",
-        "open cover bays 01-03 from row 04 to row 03",
+        "open {fore_cover}",
         "discharge 020006",
         "set aside 020004",
         "discharge 020002",
         "put back 020004 at 020002",
-        "close cover bays 01-03 from row 04 to row 03",
+        "close {fore_cover}",
         "put back 010482 at 010482",
         "put back 020384 at 020382",
         "set aside 060186",
@@ -534,8 +472,12 @@ test "discharge works one section at a time, and moves what lift would" with sce
 }
 
 test "boxes over uneven stacks wait, and then go to the nearest row" with scenarios {
-  with_feeder(() => {
-    expect run_command("discharge ship - NLRTM", input: left_uneven) == CommandResult {
+  input = """
+    010182:NLRTM 030182:DEHAM 020184:DEHAM 020186
+    010282:NLRTM 030282:NLRTM 020284:US2AB
+    """
+  with_ship(feeder, () => {
+    expect run_command("discharge ship - NLRTM", input: input) == CommandResult {
       stdout: lines([
         "set aside 020186",
         "set aside 020184",
@@ -550,14 +492,14 @@ test "boxes over uneven stacks wait, and then go to the nearest row" with scenar
       ]),
     }
 
-    expect run_command("sail ship - NLRTM", input: left_uneven)
+    expect run_command("sail ship - NLRTM", input: input)
       == CommandResult { stdout: lines(["020282:US2AB", "020284:DEHAM", "020286", "030182:DEHAM"]) }
   })
 }
 
 test "a box in the hold changes its row before the cover closes" with scenarios {
   input = "010002:NLRTM 030002:DEHAM 020004:DEHAM 020182:BEANR"
-  with_feeder(() => {
+  with_ship(feeder, () => {
     expect run_command("discharge ship - NLRTM", input: input) == CommandResult {
       stdout: lines([
         "set aside 020182",
@@ -575,7 +517,7 @@ test "a box in the hold changes its row before the cover closes" with scenarios 
 
 test "a box passes rows that are uneven or full, and crosses the centerline" with scenarios {
   input = "010382:NLRTM 030382:DEHAM 020384:BEANR\n010182 020582 020584 020586 020282:DEHAM"
-  with_feeder(() => {
+  with_ship(feeder, () => {
     expect run_command("discharge ship - NLRTM", input: input) == CommandResult {
       stdout: lines([
         "set aside 020384",
@@ -595,7 +537,7 @@ test "a box passes rows that are uneven or full, and crosses the centerline" wit
 
 test "a waiting box doesn't take the place of a higher one that keeps its row" with scenarios {
   input = "010182:NLRTM 030182 020184:DEHAM\n010282:NLRTM 010284:NLRTM 010286:BEANR"
-  with_feeder(() => {
+  with_ship(feeder, () => {
     expect run_command("discharge ship - NLRTM", input: input) == CommandResult {
       stdout: lines([
         "set aside 010286",
@@ -611,19 +553,10 @@ test "a waiting box doesn't take the place of a higher one that keeps its row" w
   })
 }
 
-fn two_rows(deck_tiers: Str) -> Text {
-  """
-    hold bays 01-03 rows 01-02 tiers 02-04
-    deck bays 01-03 rows 01-02 tiers {deck_tiers}
-    cover bays 01-03 from row 02 to row 01
-    """
-}
-
 test "a box that no row has a place for stays on the quay, and the plan goes on" with scenarios {
   input = "010102:NLRTM 030102 020104:DEHAM\n010202:NLRTM 010204:BEANR 030202 030204"
-  with_tool(() => {
-    scenarios.write_file("narrow", two_rows("82-84"))
-    expect run_command("discharge narrow - NLRTM", input: input) == CommandResult {
+  with_ship(two_rows("82-84"), () => {
+    expect run_command("discharge ship - NLRTM", input: input) == CommandResult {
       exit_code: 1,
       stdout: lines([
         "open cover bays 01-03 from row 02 to row 01",
@@ -643,9 +576,8 @@ test "a box that no row has a place for stays on the quay, and the plan goes on"
 
 test "the lower of two waiting boxes gets the last place" with scenarios {
   input = "010182:NLRTM 030182:DEHAM 020184:DEHAM 020186:BEANR\n020282 020284"
-  with_tool(() => {
-    scenarios.write_file("narrow", two_rows("82-86"))
-    expect run_command("sail narrow - NLRTM", input: input) == CommandResult {
+  with_ship(two_rows("82-86"), () => {
+    expect run_command("sail ship - NLRTM", input: input) == CommandResult {
       exit_code: 1,
       stdout: lines([
         "020282",
@@ -660,41 +592,36 @@ test "the lower of two waiting boxes gets the last place" with scenarios {
 }
 
 test "a box isn't put under a closed cover, and no cover is opened for it" with scenarios {
-  starboard = "cover bays 01-03 from row 01 to row 03"
   (also_listed, step) = each(("", "put back 020104 at 020302"), ("010302", "no place for 020104"))
-  with_tool(() => {
-    scenarios.write_file(
-      "covered",
-      """
-        hold bays 01-03 rows 01-04 tiers 02-04
-        deck bays 01-03 rows 01-04 tiers 82-84
-        cover bays 01-03 from row 04 to row 02
-        {starboard}
-        """,
-    )
+  profile = """
+    hold bays 01-03 rows 01-04 tiers 02-04
+    deck bays 01-03 rows 01-04 tiers 82-84
+    {port_cover}
+    {starboard_cover}
+    """
+  with_ship(profile, () => {
     input = "010102:NLRTM 030102 020104 {also_listed}"
-    expect run_command("discharge covered - NLRTM", input: input).stdout == lines([
-      "open {starboard}",
+    expect run_command("discharge ship - NLRTM", input: input).stdout == lines([
+      "open {starboard_cover}",
       "set aside 020104",
       "discharge 010102",
       step,
-      "close {starboard}",
+      "close {starboard_cover}",
       "total: discharge 1, set aside 1, open 1",
     ])
   })
 }
 
 test "a box isn't put under a deck box that stays on board" with scenarios {
-  with_tool(() => {
+  with_ship(coverless, () => {
     expect run_command("sail ship - NLRTM", input: "010002:NLRTM 030002 020004:DEHAM 030382")
       == CommandResult { stdout: lines(["020202:DEHAM", "030002", "030382"]) }
   })
 }
 
 test "a box may move to a part of the hold that no cover is over, with a warning" with scenarios {
-  with_tool(() => {
-    scenarios.write_file("covered", "{profile}\ncover bays 01-03 from row 01 to row 01")
-    expect run_command("sail covered - NLRTM", input: "010002:NLRTM 030002 020004:DEHAM 010102")
+  with_ship("{coverless}\ncover bays 01-03 from row 01 to row 01", () => {
+    expect run_command("sail ship - NLRTM", input: "010002:NLRTM 030002 020004:DEHAM 010102")
       == CommandResult {
         exit_code: 1,
         stdout: lines(["010102", "020202:DEHAM", "030002"]),
@@ -703,62 +630,43 @@ test "a box may move to a part of the hold that no cover is over, with a warning
   })
 }
 
-// The fore cover is written as if its rows went by number, which leaves out row 03.
-const mistyped_feeder = """
-  {profile}
-  cover bays 01-03 from row 01 to row 04
-  cover bays 05-07 from row 04 to row 03
-  bulkhead bay 04
-  """
-
 test "lift warns of a cover that misses a row, though the row is empty" with scenarios {
   warning = exposed_row_warning(row: 3, bay: 1)
-  with_tool(() => {
-    scenarios.write_file("typo", mistyped_feeder)
-    expect run_command("lift typo - 020002", input: "020002 020382")
+  with_ship(mistyped_feeder, () => {
+    expect run_command("lift ship - 020002", input: "020002 020382")
       == CommandResult { exit_code: 1, stderr: warning }
-    expect run_command("lift typo - 020004", input: "020004").stderr
+    expect run_command("lift ship - 020004", input: "020004").stderr
       == "slots: don't rely on this list: check finds 1 problem\n{warning}"
-    expect run_command("lift typo - 030304", input: "030304").stderr == no_cover_warning("030304")
+    expect run_command("lift ship - 030304", input: "030304").stderr == no_cover_warning("030304")
   })
 }
 
 test "an exposed row brings no warning unless its bay's hold is worked" with scenarios {
-  with_tool(() => {
-    scenarios.write_file("typo", mistyped_feeder)
+  with_ship(mistyped_feeder, () => {
     scenarios.write_file("list", "020002:DEHAM 020182:NLRTM 060002:NLRTM 060382")
-    expect run_command("discharge typo list NLRTM") == CommandResult {
+    expect run_command("discharge ship list NLRTM") == CommandResult {
       stdout: lines([
         "discharge 020182",
         "set aside 060382",
-        "open cover bays 05-07 from row 04 to row 03",
+        "open {aft_cover}",
         "discharge 060002",
-        "close cover bays 05-07 from row 04 to row 03",
+        "close {aft_cover}",
         "put back 060382 at 060382",
         "total: discharge 2, set aside 1, open 1",
       ]),
     }
 
-    expect run_command("lift typo list 020182") == CommandResult {}
-    expect run_command("check typo list") == CommandResult { stdout: "no problems in 4 boxes\n" }
-    expect run_command("describe typo list") == run_command("describe ship list")
+    expect run_command("lift ship list 020182") == CommandResult {}
+    expect run_command("check ship list") == CommandResult { stdout: "no problems in 4 boxes\n" }
+
+    scenarios.write_file("coverless", coverless)
+    expect run_command("describe ship list") == run_command("describe coverless list")
   })
-}
-
-const starboard_cover = "cover bays 01-03 from row 01 to row 03"
-
-fn without_port_cover(hold_rows: Str) -> Text {
-  """
-    hold bays 01-03 rows {hold_rows} tiers 02-04
-    deck bays 01-03 rows 01-04 tiers 82-84
-    {starboard_cover}
-    """
 }
 
 test "a plan that moves a box beneath a forgotten cover warns" with scenarios {
   input = "010102:NLRTM 030102 020104:DEHAM 020482"
-  with_tool(() => {
-    scenarios.write_file("ship", without_port_cover(hold_rows: "01-04"))
+  with_ship(without_port_cover(hold_rows: "01-04"), () => {
     expect run_command("discharge ship - NLRTM", input: input) == CommandResult {
       exit_code: 1,
       stdout: lines([
@@ -778,8 +686,7 @@ test "a plan that takes a box from half under a forgotten cover warns, for eithe
     with scenarios {
   in_bay_01 = "cover bays 01 from row 02 to row 02\ncover bays 01 from row 04 to row 04"
   (port_covers, bay) = each(("", 1), (in_bay_01, 3))
-  with_tool(() => {
-    scenarios.write_file("ship", "{without_port_cover(hold_rows: "00-04")}\n{port_covers}")
+  with_ship("{without_port_cover(hold_rows: "00-04")}\n{port_covers}", () => {
     expect run_command("sail ship - NLRTM", input: "020002:NLRTM 020482:DEHAM") == CommandResult {
       exit_code: 1,
       stdout: "020482:DEHAM\n",
@@ -790,27 +697,24 @@ test "a plan that takes a box from half under a forgotten cover warns, for eithe
 
 test "discharge names covers as the profile does, and warns of the first uncovered box"
     with scenarios {
-  with_tool(() => {
-    scenarios.write_file(
-      "covered",
-      """
-        hold bays 01-07 rows 01-04 tiers 02-04
-        deck bays 01-07 rows 01-04 tiers 82-84
-        cover  bays 01-03   from row 03 to row 01 # starboard
-        cover bays 01-03 from row 04 to row 02
-        """,
-    )
+  profile = """
+    hold bays 01-07 rows 01-04 tiers 02-04
+    deck bays 01-07 rows 01-04 tiers 82-84
+    cover  bays 01-03   from row 03 to row 01 # starboard
+    {port_cover}
+    """
+  with_ship(profile, () => {
     input = "010402:NLRTM 030102:NLRTM 020382:DEHAM 070102:NLRTM 050102:NLRTM 070182:DEHAM"
-    expect run_command("discharge covered - NLRTM", input: input) == CommandResult {
+    expect run_command("discharge ship - NLRTM", input: input) == CommandResult {
       exit_code: 1,
       stdout: lines([
         "set aside 020382",
         "open cover bays 01-03 from row 03 to row 01",
-        "open cover bays 01-03 from row 04 to row 02",
+        "open {port_cover}",
         "discharge 010402",
         "discharge 030102",
         "close cover bays 01-03 from row 03 to row 01",
-        "close cover bays 01-03 from row 04 to row 02",
+        "close {port_cover}",
         "put back 020382 at 020382",
         "discharge 050102",
         "set aside 070182",
@@ -830,18 +734,17 @@ test "a cover that's inside another gets no plan, whichever line is later" with 
     (inner, inner, "01"),
     ("cover bays 03 from row 03 to row 03", fore_cover, "03"),
   )
-  with_tool(() => {
-    scenarios.write_file("covered", "{profile}\n{earlier}\n{later}")
-    expect run_command("discharge covered - NLRTM", input: "020002:NLRTM") == CommandResult {
+  with_ship("{coverless}\n{earlier}\n{later}", () => {
+    expect run_command("discharge ship - NLRTM", input: "020002:NLRTM") == CommandResult {
       exit_code: 2,
-      stderr: "slots: covered: line 5: it overlaps an earlier cover in bay {bay},"
+      stderr: "slots: ship: line 5: it overlaps an earlier cover in bay {bay},"
         + " and a cover that's one row wide can't share its row\n",
     }
   })
 }
 
 test "sail lists the positions after the call, ready for the next port" with scenarios {
-  with_feeder(() => {
+  with_ship(feeder, () => {
     sailed = run_command("sail ship - NLRTM", input: voyage)
     expect sailed == CommandResult {
       stdout: lines([
@@ -857,8 +760,7 @@ test "sail lists the positions after the call, ready for the next port" with sce
 
 test "sail ends with the boxes that have no place, so its list is refused" with scenarios {
   input = "010182:NLRTM 030182:DEHAM 020184:DEHAM 020186 010282:NLRTM 010284:US2AB"
-  with_tool(() => {
-    scenarios.write_file("ship", two_rows("82-86"))
+  with_ship(two_rows("82-86"), () => {
     sailed = run_command("sail ship - NLRTM", input: input)
     expect sailed == CommandResult {
       exit_code: 1,
@@ -879,7 +781,7 @@ test "a call refuses a bad file as check does" with scenarios {
   command = each("discharge", "sail")
   files = each("ship -", "ship x", "x -")
   input = "020182:NLRTM 040182:NLRTM"
-  with_feeder(() => {
+  with_ship(feeder, () => {
     refused = run_command("{command} {files} NLRTM", input: input)
     expect refused.exit_code == 2
     expect refused == run_command("check {files}", input: input)
@@ -888,10 +790,9 @@ test "a call refuses a bad file as check does" with scenarios {
 
 test "a call warns of an uncovered box before one that has no place" with scenarios {
   command = each("discharge", "sail")
-  with_tool(() => {
-    scenarios.write_file("covered", "{profile}\n{fore_cover}")
+  with_ship(without_aft_cover, () => {
     input = "050002:NLRTM 070002 060004:DEHAM 050102 050202 050304 050404"
-    run = run_command("{command} covered - NLRTM", input: input)
+    run = run_command("{command} ship - NLRTM", input: input)
     expect run.exit_code == 1
     expect run.stderr == no_cover_warning("060004") + "slots: no place for 060004\n"
   })
@@ -901,7 +802,7 @@ test "a port that's badly formed, or that no box has, is refused before any prob
     with scenarios {
   command = each("discharge", "sail")
   input = each("020182:NLRTM 020184", "020184:NLRTM", "")
-  with_feeder(() => {
+  with_ship(feeder, () => {
     expect run_command("{command} ship - NLRMT", input: input)
       == CommandResult { exit_code: 2, stderr: "slots: no box is for NLRMT\n" }
     expect run_command("{command} ship - nlrtm", input: input) == CommandResult {
@@ -915,15 +816,13 @@ test "a stow with problems gets no plan, for either port of a repeated code" wit
   command = each("discharge", "sail")
   name = each("NLRTM", "DEHAM")
   input = each("020182:NLRTM 020182:DEHAM 060284:DEHAM", "020182:NLRTM 020182:DEHAM 060284")
-  with_feeder(() => {
+  with_ship(feeder, () => {
     expect run_command("{command} ship - {name}", input: input)
       == CommandResult { exit_code: 1, stderr: "slots: check finds 2 problems\n" }
   })
 }
 
 fn Sample.codes(self, boxes: [Box]) -> List<Text> { boxes.map(box => @design.code(box)) }
-
-fn as_output(texts: [Text]) -> Text { texts.map(text => "{text}\n").join("") }
 
 const row_names = [
   "center row",
@@ -969,7 +868,7 @@ fn Sample.problem_lines(self) -> List<Text> {
 
 fn compare_describe(sample: Sample) {
   expect run_command("describe ship list")
-    == CommandResult { stdout: as_output(sample.boxes().map(box => sample.description(box))) }
+    == CommandResult { stdout: lines(sample.boxes().map(box => sample.description(box))) }
 }
 
 fn compare_check(sample: Sample) {
@@ -1007,7 +906,7 @@ fn compare_lift(sample: Sample) {
     warnings.add(expected_cover_warning(design, [wanted] + lifted))
     expect run_command("lift ship list {design.code(wanted)}") == CommandResult {
       exit_code: if warnings.is_empty() { 0 } else { 1 },
-      stdout: as_output(sample.codes(lifted)),
+      stdout: lines(sample.codes(lifted)),
       stderr: warnings,
     }
   }
@@ -1028,8 +927,7 @@ fn compare_refusals(sample: Sample) {
 }
 
 fn compare_with_model(sample: Sample) {
-  with_tool(() => {
-    scenarios.write_file("ship", sample.profile)
+  with_ship(sample.profile, () => {
     scenarios.write_file("list", sample.codes(sample.listed).join("\n"))
     compare_describe(sample)
     compare_check(sample)
@@ -1062,9 +960,9 @@ fn compare_call(design: Design, arrival: Cargo, port: Str) -> Cargo {
 
   warned = CommandResult { exit_code: if stderr.is_empty() { 0 } else { 1 }, stderr }
 
-  input = as_output(arrival.map((box, _) => call_model.listing(design, arrival, box)))
+  input = lines(arrival.map((box, _) => call_model.listing(design, arrival, box)))
   expect run_command("discharge ship - {port}", input: input)
-    == CommandResult { ..warned, stdout: as_output(outcome.steps) }
+    == CommandResult { ..warned, stdout: lines(outcome.steps) }
 
   // Trying other rows costs no box the place that it would have had without that.
   in_own_rows = call_model.call(design, arrival, port, tries_other_rows: false)
@@ -1073,14 +971,13 @@ fn compare_call(design: Design, arrival: Cargo, port: Str) -> Cargo {
   sailing = outcome.cargo.map((box, _) => call_model.listing(design, outcome.cargo, box)).sorted()
     + outcome.without_place.map(box => "no place for {call_model.listing(design, arrival, box)}")
   expect run_command("sail ship - {port}", input: input)
-    == CommandResult { ..warned, stdout: as_output(sailing) }
+    == CommandResult { ..warned, stdout: lines(sailing) }
   outcome.cargo
 }
 
 fn compare_voyage(drawn: (Design, Cargo)) {
   (design, loaded) = drawn
-  with_tool(() => {
-    scenarios.write_file("ship", design.profile_lines().join("\n"))
+  with_ship(design.profile_lines().join("\n"), () => {
     var cargo = copy loaded
     for port in samples.ports_of_call {
       if cargo.values().has(port) { cargo = compare_call(design, cargo, port) }
