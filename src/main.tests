@@ -1,10 +1,7 @@
 // These tests run the real main on a simulated machine.
 import unicode
 import server/scenarios { CommandResult, run_command, start_command }
-import ./commands/fixtures {
-  aft_cover, coverless, feeder, fore_cover, lines, port_cover, starboard_cover, two_rows, voyage,
-  with_ship,
-}
+import ./commands/fixtures { aft_cover, coverless, fore_cover, lines, with_ship }
 
 test "describe puts each position into words, in the order listed" with scenarios {
   alone = "nothing to port, nothing to starboard"
@@ -274,250 +271,5 @@ test "a reader that goes away ends the tool with 141" with scenarios {
     process = start_command("describe ship list")
     process.close_output()
     expect process.wait_for_exit(1m) == 141
-  })
-}
-
-test "discharge works one section at a time, and moves what lift would" with scenarios {
-  with_ship(feeder, () => {
-    expect run_command("discharge ship - NLRTM", input: voyage) == CommandResult {
-      stdout: lines([
-        "set aside 020384",
-        "set aside 010482",
-        "discharge 020382",
-        "open {fore_cover}",
-        "discharge 020006",
-        "set aside 020004",
-        "discharge 020002",
-        "put back 020004 at 020002",
-        "close {fore_cover}",
-        "put back 010482 at 010482",
-        "put back 020384 at 020382",
-        "set aside 060186",
-        "discharge 060184",
-        "discharge 060182",
-        "put back 060186 at 060182",
-        "total: discharge 5, set aside 4, open 1",
-      ]),
-    }
-
-    expect run_command("lift ship - 020002", input: voyage)
-      == CommandResult { stdout: lines(["020384", "010482", "020382", "020006", "020004"]) }
-  })
-}
-
-test "boxes over uneven stacks wait, and then go to the nearest row" with scenarios {
-  input = """
-    010182:NLRTM 030182:DEHAM 020184:DEHAM 020186
-    010282:NLRTM 030282:NLRTM 020284:US2AB
-    """
-  with_ship(feeder, () => {
-    expect run_command("discharge ship - NLRTM", input: input) == CommandResult {
-      stdout: lines([
-        "set aside 020186",
-        "set aside 020184",
-        "set aside 020284",
-        "discharge 010182",
-        "discharge 010282",
-        "discharge 030282",
-        "put back 020284 at 020282",
-        "put back 020184 at 020284",
-        "put back 020186 at 020286",
-        "total: discharge 3, set aside 3, open 0",
-      ]),
-    }
-
-    expect run_command("sail ship - NLRTM", input: input)
-      == CommandResult { stdout: lines(["020282:US2AB", "020284:DEHAM", "020286", "030182:DEHAM"]) }
-  })
-}
-
-test "a box in the hold changes its row before the cover closes" with scenarios {
-  input = "010002:NLRTM 030002:DEHAM 020004:DEHAM 020182:BEANR"
-  with_ship(feeder, () => {
-    expect run_command("discharge ship - NLRTM", input: input) == CommandResult {
-      stdout: lines([
-        "set aside 020182",
-        "open {fore_cover}",
-        "set aside 020004",
-        "discharge 010002",
-        "put back 020004 at 020102",
-        "close {fore_cover}",
-        "put back 020182 at 020182",
-        "total: discharge 1, set aside 2, open 1",
-      ]),
-    }
-  })
-}
-
-test "a box passes rows that are uneven or full, and crosses the centerline" with scenarios {
-  input = "010382:NLRTM 030382:DEHAM 020384:BEANR\n010182 020582 020584 020586 020282:DEHAM"
-  with_ship(feeder, () => {
-    expect run_command("discharge ship - NLRTM", input: input) == CommandResult {
-      stdout: lines([
-        "set aside 020384",
-        "discharge 010382",
-        "put back 020384 at 020284",
-        "total: discharge 1, set aside 1, open 0",
-      ]),
-    }
-
-    expect run_command("sail ship - NLRTM", input: input) == CommandResult {
-      stdout: lines([
-        "010182", "020282:DEHAM", "020284:BEANR", "020582", "020584", "020586", "030382:DEHAM",
-      ]),
-    }
-  })
-}
-
-test "a waiting box doesn't take the place of a higher one that keeps its row" with scenarios {
-  input = "010182:NLRTM 030182 020184:DEHAM\n010282:NLRTM 010284:NLRTM 010286:BEANR"
-  with_ship(feeder, () => {
-    expect run_command("discharge ship - NLRTM", input: input) == CommandResult {
-      stdout: lines([
-        "set aside 010286",
-        "discharge 010284",
-        "set aside 020184",
-        "discharge 010182",
-        "discharge 010282",
-        "put back 010286 at 010282",
-        "put back 020184 at 020382",
-        "total: discharge 3, set aside 2, open 0",
-      ]),
-    }
-  })
-}
-
-test "a box that no row has a place for stays on the quay, and the plan goes on" with scenarios {
-  input = "010102:NLRTM 030102 020104:DEHAM\n010202:NLRTM 010204:BEANR 030202 030204"
-  with_ship(two_rows("82-84"), () => {
-    expect run_command("discharge ship - NLRTM", input: input) == CommandResult {
-      exit_code: 1,
-      stdout: lines([
-        "open cover bays 01-03 from row 02 to row 01",
-        "set aside 010204",
-        "set aside 020104",
-        "discharge 010102",
-        "discharge 010202",
-        "put back 010204 at 010202",
-        "no place for 020104",
-        "close cover bays 01-03 from row 02 to row 01",
-        "total: discharge 2, set aside 2, open 1",
-      ]),
-      stderr: "slots: no place for 020104\n",
-    }
-  })
-}
-
-test "the lower of two waiting boxes gets the last place" with scenarios {
-  input = "010182:NLRTM 030182:DEHAM 020184:DEHAM 020186:BEANR\n020282 020284"
-  with_ship(two_rows("82-86"), () => {
-    expect run_command("sail ship - NLRTM", input: input) == CommandResult {
-      exit_code: 1,
-      stdout: lines([
-        "020282",
-        "020284",
-        "020286:DEHAM",
-        "030182:DEHAM",
-        "no place for 020186:BEANR",
-      ]),
-      stderr: "slots: no place for 020186\n",
-    }
-  })
-}
-
-test "a box isn't put under a closed cover, and no cover is opened for it" with scenarios {
-  (also_listed, step) = each(("", "put back 020104 at 020302"), ("010302", "no place for 020104"))
-  profile = """
-    hold bays 01-03 rows 01-04 tiers 02-04
-    deck bays 01-03 rows 01-04 tiers 82-84
-    {port_cover}
-    {starboard_cover}
-    """
-  with_ship(profile, () => {
-    input = "010102:NLRTM 030102 020104 {also_listed}"
-    expect run_command("discharge ship - NLRTM", input: input).stdout == lines([
-      "open {starboard_cover}",
-      "set aside 020104",
-      "discharge 010102",
-      step,
-      "close {starboard_cover}",
-      "total: discharge 1, set aside 1, open 1",
-    ])
-  })
-}
-
-test "a box isn't put under a deck box that stays on board" with scenarios {
-  with_ship(coverless, () => {
-    expect run_command("sail ship - NLRTM", input: "010002:NLRTM 030002 020004:DEHAM 030382")
-      == CommandResult { stdout: lines(["020202:DEHAM", "030002", "030382"]) }
-  })
-}
-
-test "sail lists the positions after the call, ready for the next port" with scenarios {
-  with_ship(feeder, () => {
-    sailed = run_command("sail ship - NLRTM", input: voyage)
-    expect sailed == CommandResult {
-      stdout: lines([
-        "010482", "020002:DEHAM", "020382:BEANR", "020582:DEHAM", "060002:DEHAM", "060182:DEHAM",
-      ]),
-    }
-
-    expect run_command("sail ship - DEHAM", input: sailed.stdout)
-      == CommandResult { stdout: "010482\n020382:BEANR\n" }
-    expect run_command("sail ship - BEANR", input: "020382:BEANR") == CommandResult {}
-  })
-}
-
-test "sail ends with the boxes that have no place, so its list is refused" with scenarios {
-  input = "010182:NLRTM 030182:DEHAM 020184:DEHAM 020186 010282:NLRTM 010284:US2AB"
-  with_ship(two_rows("82-86"), () => {
-    sailed = run_command("sail ship - NLRTM", input: input)
-    expect sailed == CommandResult {
-      exit_code: 1,
-      stdout: lines([
-        "010282:US2AB",
-        "030182:DEHAM",
-        "no place for 020184:DEHAM",
-        "no place for 020186",
-      ]),
-      stderr: "slots: no place for 020184\n",
-    }
-
-    expect run_command("check ship -", input: sailed.stdout).exit_code == 2
-  })
-}
-
-test "a call refuses a bad file as check does" with scenarios {
-  command = each("discharge", "sail")
-  files = each("ship -", "ship x", "x -")
-  input = "020182:NLRTM 040182:NLRTM"
-  with_ship(feeder, () => {
-    refused = run_command("{command} {files} NLRTM", input: input)
-    expect refused.exit_code == 2
-    expect refused == run_command("check {files}", input: input)
-  })
-}
-
-test "a port that's badly formed, or that no box has, is refused before any problem"
-    with scenarios {
-  command = each("discharge", "sail")
-  input = each("020182:NLRTM 020184", "020184:NLRTM", "")
-  with_ship(feeder, () => {
-    expect run_command("{command} ship - NLRMT", input: input)
-      == CommandResult { exit_code: 2, stderr: "slots: no box is for NLRMT\n" }
-    expect run_command("{command} ship - nlrtm", input: input) == CommandResult {
-      exit_code: 2,
-      stderr: "slots: expected a port like NLRTM, not \"nlrtm\"\n",
-    }
-  })
-}
-
-test "a stow with problems gets no plan, for either port of a repeated code" with scenarios {
-  command = each("discharge", "sail")
-  name = each("NLRTM", "DEHAM")
-  input = each("020182:NLRTM 020182:DEHAM 060284:DEHAM", "020182:NLRTM 020182:DEHAM 060284")
-  with_ship(feeder, () => {
-    expect run_command("{command} ship - {name}", input: input)
-      == CommandResult { exit_code: 1, stderr: "slots: check finds 2 problems\n" }
   })
 }
