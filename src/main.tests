@@ -1,5 +1,4 @@
-// How the real main reads its files and writes its output. The commands' own tests are in
-// commands/.
+// How the real main reads its files and writes its output. Each command's tests are in commands/.
 import unicode
 import server/scenarios { CommandResult, run_command, start_command }
 import ./commands/fixtures { aft_cover, coverless, fore_cover, lines, with_ship }

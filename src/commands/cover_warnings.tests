@@ -1,8 +1,8 @@
 // The warnings of an uncovered box and of an exposed row.
 import server/scenarios { CommandResult, run_command }
 import ./fixtures {
-  aft_cover, coverless, exposed_row_warning, lines, mistyped_feeder, no_cover_warning, port_cover,
-  starboard_cover, with_ship, without_aft_cover, without_port_cover,
+  aft_cover, coverless, exposed_row_warning, lines, mistyped_cover, mistyped_feeder,
+  no_cover_warning, port_cover, starboard_cover, with_ship, without_aft_cover, without_port_cover,
 }
 
 test "lift warns of a box whose cover was forgotten, unless the profile has no covers"
@@ -185,5 +185,40 @@ test "a call warns of an uncovered box before one that has no place" with scenar
     run = run_command("{command} ship - NLRTM", input: input)
     expect run.exit_code == 1
     expect run.stderr == no_cover_warning("060004") + "slots: no place for 060004\n"
+  })
+}
+
+test "lift prints its list, and warns of the stow's problems before an exposed row" with scenarios {
+  with_ship("{coverless}\n{mistyped_cover}", () => {
+    expect run_command("lift ship - 020002", input: "020002 020006 020482\n") == CommandResult {
+      exit_code: 1,
+      stdout: lines(["020482", "020006"]),
+      stderr: "slots: don't rely on this list: check finds 1 problem\n"
+        + exposed_row_warning(row: 3, bay: 1),
+    }
+  })
+}
+
+test "a call warns of an exposed row before a box that has no place" with scenarios {
+  cover = "cover bays 01-03 from row 01 to row 01"
+  profile = """
+    hold bays 01-03 rows 01-02 tiers 02-04
+    deck bays 01-03 rows 01-02 tiers 82-84
+    {cover}
+    """
+  input = "010102:NLRTM 030102 020104:DEHAM 010202\n"
+  with_ship(profile, () => {
+    expect run_command("discharge ship - NLRTM", input: input) == CommandResult {
+      exit_code: 1,
+      stdout: lines([
+        "open {cover}",
+        "set aside 020104",
+        "discharge 010102",
+        "no place for 020104",
+        "close {cover}",
+        "total: discharge 1, set aside 1, open 1",
+      ]),
+      stderr: exposed_row_warning(row: 2, bay: 1) + "slots: no place for 020104\n",
+    }
   })
 }

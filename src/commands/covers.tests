@@ -1,6 +1,9 @@
 // What a hatch cover adds to a lifting list, and which covers are refused.
 import server/scenarios { CommandResult, run_command }
-import ./fixtures { coverless, fore_cover, lines, narrow_bow, with_ship }
+import ./fixtures {
+  center_to_starboard, centered_rows, coverless, fore_cover, lines, long_cover, narrow_bow,
+  port_to_center, with_ship,
+}
 
 test "lift clears the hatch covers over a box in the hold, and no others" with scenarios {
   profile = """
@@ -29,10 +32,48 @@ test "a box on two covers comes off for either, and the other cover stays loaded
 }
 
 test "a cover may reach across a bulkhead" with scenarios {
-  cover = "cover bays 01-07 from row 04 to row 03"
-  with_ship("{coverless}\nbulkhead bay 04\n{cover}", () => {
+  with_ship("{coverless}\nbulkhead bay 04\n{long_cover}", () => {
     expect run_command("lift ship - 030002", input: "030002 050382")
       == CommandResult { stdout: "050382\n" }
+  })
+}
+
+test "both covers open for a box that's under their seam" with scenarios {
+  with_ship("{centered_rows}\n{port_to_center}\n{center_to_starboard}", () => {
+    input = "020002:NLRTM 020482 020382:DEHAM 020582\n"
+    expect run_command("discharge ship - NLRTM", input: input) == CommandResult {
+      stdout: lines([
+        "set aside 020382",
+        "set aside 020482",
+        "open {port_to_center}",
+        "open {center_to_starboard}",
+        "discharge 020002",
+        "close {port_to_center}",
+        "close {center_to_starboard}",
+        "put back 020382 at 020382",
+        "put back 020482 at 020482",
+        "total: discharge 1, set aside 2, open 2",
+      ]),
+    }
+  })
+}
+
+test "a cover that reaches across a bulkhead makes one section of both sides" with scenarios {
+  with_ship("{coverless}\n{long_cover}\nbulkhead bay 04", () => {
+    input = "020002:NLRTM 060182:NLRTM 060184:DEHAM 020382\n"
+    expect run_command("discharge ship - NLRTM", input: input) == CommandResult {
+      stdout: lines([
+        "set aside 060184",
+        "set aside 020382",
+        "discharge 060182",
+        "open {long_cover}",
+        "discharge 020002",
+        "close {long_cover}",
+        "put back 020382 at 020382",
+        "put back 060184 at 060182",
+        "total: discharge 2, set aside 2, open 1",
+      ]),
+    }
   })
 }
 
@@ -66,13 +107,14 @@ test "a cover has its full width over the hold, in a bay whose deck is narrower"
 }
 
 test "two covers may meet under one row, but not lie on each other" with scenarios {
-  stacks = "hold bays 01-03 rows 00-04 tiers 02-04\ndeck bays 01-03 rows 00-06 tiers 82-84"
-  other_half = "cover bays 01-03 from row 00 to row 03"
-  with_ship("{stacks}\ncover bays 01-03 from row 04 to row 00\n{other_half}", () => {
+  with_ship("{centered_rows}\n{port_to_center}\n{center_to_starboard}", () => {
     scenarios.write_file("list", "020402 020482 020082 020382")
     expect run_command("lift ship list 020402") == CommandResult { stdout: "020082\n020482\n" }
 
-    scenarios.write_file("typo", "{stacks}\ncover bays 01-03 from row 04 to row 01\n{other_half}")
+    scenarios.write_file(
+      "typo",
+      "{centered_rows}\ncover bays 01-03 from row 04 to row 01\n{center_to_starboard}",
+    )
     expect run_command("lift typo list 020402") == CommandResult {
       exit_code: 2,
       stderr: "slots: typo: line 4: it overlaps an earlier cover by more than one row in bay 01\n",
@@ -111,6 +153,21 @@ test "a misspelled cover line is answered with the words that it could begin wit
     expect run_command("check ship -", input: "020002") == CommandResult {
       exit_code: 2,
       stderr: "slots: ship: line 4: expected hold, deck, cover or bulkhead, not \"covr\"\n",
+    }
+  })
+}
+
+test "a cover that clashes in both ways is refused for the wider overlap" with scenarios {
+  profile = """
+    deck bays 01-03 rows 01-06 tiers 82-84
+    cover bays 01 from row 06 to row 06
+    cover bays 03 from row 01 to row 05
+    cover bays 01-03 from row 06 to row 05
+    """
+  with_ship(profile, () => {
+    expect run_command("check ship -", input: "020182\n") == CommandResult {
+      exit_code: 2,
+      stderr: "slots: ship: line 4: it overlaps an earlier cover by more than one row in bay 03\n",
     }
   })
 }

@@ -1,6 +1,6 @@
 // What `describe` says of each box, and which problems `check` reports.
 import server/scenarios { CommandResult, run_command }
-import ./fixtures { coverless, lines, with_ship }
+import ./fixtures { coverless, feeder, lines, with_ship }
 
 test "describe puts each position into words, in the order listed" with scenarios {
   alone = "nothing to port, nothing to starboard"
@@ -81,6 +81,43 @@ test "check says which end of a box has nothing to stand on" with scenarios {
           + " and its aft end on the middle of 060482",
         "unsupported: 040584 has its fore end on the middle of 020582,"
           + " and nothing under its aft end in bay 05",
+      ]),
+    }
+  })
+}
+
+test "describe leaves out ports, and says nothing more of a repeated code" with scenarios {
+  input = "020182 030282 010282 050304 020002:NLRTM 010202 020182\n"
+  with_ship(feeder, () => {
+    expect run_command("describe ship -", input: input) == CommandResult {
+      stdout: lines([
+        "020182: long box in bays 01 and 03, 1st row to starboard, 1st tier on deck;"
+          + " 010282 and 030282 to port, nothing to starboard",
+        "030282: short box in bay 03, 1st row to port, 1st tier on deck;"
+          + " nothing to port, 020182 to starboard",
+        "010282: short box in bay 01, 1st row to port, 1st tier on deck;"
+          + " nothing to port, 020182 to starboard",
+        "050304: short box in bay 05, 2nd row to starboard, 2nd tier in the hold;"
+          + " nothing to port, nothing to starboard",
+        "020002: long box in bays 01 and 03, center row, 1st tier in the hold;"
+          + " 010202 to port, nothing to starboard",
+        "010202: short box in bay 01, 1st row to port, 1st tier in the hold;"
+          + " nothing to port, 020002 to starboard",
+      ]),
+    }
+  })
+}
+
+test "check reports repeated codes, then other overlaps, then unsupported boxes" with scenarios {
+  input = "050284 030182 020182 010184 070002 070002\n"
+  with_ship(feeder, () => {
+    expect run_command("check ship -", input: input) == CommandResult {
+      exit_code: 1,
+      stdout: lines([
+        "overlap: 070002 is listed 2 times",
+        "overlap: 020182 and 030182 both take up bay 03",
+        "unsupported: 050284 has nothing under it",
+        "unsupported: 010184 has its aft end on the middle of 020182",
       ]),
     }
   })

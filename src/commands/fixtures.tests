@@ -11,6 +11,7 @@ pub const coverless = """
 
 pub const fore_cover = "cover bays 01-03 from row 04 to row 03"
 pub const aft_cover = "cover bays 05-07 from row 04 to row 03"
+pub const long_cover = "cover bays 01-07 from row 04 to row 03"
 
 // The two halves of the fore cover.
 pub const port_cover = "cover bays 01-03 from row 04 to row 02"
@@ -28,6 +29,14 @@ pub const narrow_bow = """
   deck bays 01 rows 01-02 tiers 82-84
   deck bays 03 rows 01-04 tiers 82-84
   """
+
+// Both levels have a center row, so these two covers meet under it.
+pub const centered_rows = """
+  hold bays 01-03 rows 00-04 tiers 02-04
+  deck bays 01-03 rows 00-06 tiers 82-84
+  """
+pub const port_to_center = "cover bays 01-03 from row 04 to row 00"
+pub const center_to_starboard = "cover bays 01-03 from row 00 to row 03"
 
 pub fn two_rows(deck_tiers: Str) -> Text {
   """

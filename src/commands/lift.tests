@@ -1,6 +1,6 @@
-// What `lift` lists and refuses on a ship without covers.
+// What `lift` lists and refuses where no cover is in the way.
 import server/scenarios { CommandResult, run_command }
-import ./fixtures { coverless, lines, with_ship }
+import ./fixtures { coverless, feeder, lines, with_ship }
 
 test "lift names what's above a box from the top down, and nothing else" with scenarios {
   with_ship(coverless, () => {
@@ -39,5 +39,15 @@ test "lift refuses a box that isn't on board" with scenarios {
   with_ship(coverless, () => {
     expect run_command("lift ship - {code}", input: "020182")
       == CommandResult { exit_code: 2, stderr: "slots: {message}\n" }
+  })
+}
+
+test "lift names both short boxes that take the space of a long one" with scenarios {
+  with_ship(feeder, () => {
+    expect run_command("lift ship - 020182", input: "030182 010182\n") == CommandResult {
+      exit_code: 2,
+      stderr: "slots: 020182 isn't in the list of positions,"
+        + " but its space is taken by 010182 and 030182\n",
+    }
   })
 }
