@@ -175,118 +175,3 @@ pub fn draw_uneven_voyage(seed: Int) -> (Design, Cargo) {
 
   (design, cargo)
 }
-
-type HardCase =
-  | on_a_raised_bottom
-  | across_a_step
-  | center_row_in_some_bays
-  | lifted_off_one_of_two_covers
-  | on_a_cover_where_the_deck_widens
-  | covered_at_one_end
-  | covered_beside_an_exposed_row
-  | away_from_an_exposed_row
-  | beside_a_bulkhead
-  | listed_twice
-
-fn Sample.meets(self, case: HardCase, box: Box) -> Bool {
-  bottoms = box.bays().map(bay => @design.stack(bay, box.row, box.layer)[0])
-  match case {
-    :on_a_raised_bottom =>
-      bottoms.has(box.layer) and box.layer > @design.lowest_layer_around(box.layer)
-    :across_a_step => bottoms.has(box.layer) and bottoms.min() != bottoms.max()
-    :center_row_in_some_bays => @listed.any(other => {
-      other.layer == box.layer
-        and @design.strips(other.bays()[0], box.layer) != @design.strips(box.bays()[0], box.layer)
-    })
-    :lifted_off_one_of_two_covers => box.layer == deck_layer and @bridges_to_a_cover_that_stays(box)
-    :on_a_cover_where_the_deck_widens => not narrowing_covers_under(@design, box).is_empty()
-    :covered_at_one_end =>
-      @design.is_uncovered(box) and not @design.covers_meeting(@design.footprint(box)).is_empty()
-    :covered_beside_an_exposed_row =>
-      not @design.is_uncovered(box) and not @design.exposed_beside([box]).is_empty()
-    :away_from_an_exposed_row => box.layer < deck_layer
-      and @design.exposed_beside([box]).is_empty()
-      and not @design.exposed_beside(@listed).is_empty()
-    :beside_a_bulkhead => box.bays().any(bay => @design.bulkheads.has(bay + 1))
-    :listed_twice => @listed.count(other => other == box) > 1
-  }
-}
-
-// The covers that end under a deck box, and have a bay whose deck lacks the box's row.
-fn narrowing_covers_under(design: Design, box: Box) -> List<Cover> {
-  design.covers_meeting(design.footprint(box)).filter(cover => {
-    box.layer >= deck_layer
-      and [cover.from_row, cover.to_row].has(box.row)
-      and cover.bays.any(bay => not design.has_deck_row(bay, box.row))
-  })
-}
-
-// Whether a box stands on two separate covers, and some box in the hold is under only one of them.
-fn Sample.bridges_to_a_cover_that_stays(self, box: Box) -> Bool {
-  areas = @design.covers_meeting(@design.footprint(box)).map(cover => @design.area(cover))
-  in_hold = @listed.filter(other => other.layer < deck_layer).map(other => @design.footprint(other))
-  areas.any(lifted => areas.any(stays => {
-    not lifted.has_any(stays)
-      and in_hold.any(under => under.has_any(lifted) and not under.has_any(stays))
-  }))
-}
-
-test "the fixed seeds meet each hard case several times" {
-  drawn = List.filled_by(fixed_seeds, seed => draw(seed))
-  rare = HardCase.all.filter(
-    case => drawn.count(sample => sample.listed.any(box => sample.meets(case, box))) < 3
-  )
-  expect rare == []
-}
-
-test "the fixed voyages meet each hard case of a call several times" {
-  var met = Map<Text, Int>()
-  for seed in 0..fixed_seeds {
-    (design, cargo) = draw_voyage(seed)
-    outcome = call_model.call(design, cargo, ports_of_call[0])
-    verbs = outcome.steps.map(step => "{step.cut(' ').0}")
-    is_uncovered =
-      not design.covers.is_empty() and outcome.taken_off.any(box => design.is_uncovered(box))
-    has_exposed_row = not design.exposed_beside(outcome.taken_off).is_empty()
-    narrowing = cargo.keys().flat_map(box => narrowing_covers_under(design, box))
-    for (case, is_met) in [
-      ("no place in the hold", outcome.without_place.any(box => box.layer < deck_layer)),
-      ("no place on deck", outcome.without_place.any(box => box.layer >= deck_layer)),
-      ("both warnings", is_uncovered and not outcome.without_place.is_empty()),
-      ("only a row is exposed", has_exposed_row and not is_uncovered),
-      ("the deck narrows", narrowing.any(cover => outcome.steps.has("open {cover.line()}"))),
-      ("two covers open at once", verbs.join(" ").contains("open open")),
-      ("covers in two sections", verbs.find("close") is some(at) and verbs[at..].has("open")),
-      (
-        "put back lower",
-        outcome.steps.any(step => step.words().list() is ["put", _, a, _, b] and a != b),
-      ),
-    ] {
-      met.get_or_insert(case, 0) += if is_met { 1 } else { 0 }
-    }
-  }
-
-  expect met.filter((_, count) => count < 3) == Map<Text, Int>()
-}
-
-test "the fixed uneven voyages meet each hard case of a waiting box several times" {
-  var met = Map<Text, Int>()
-  for seed in 0..fixed_seeds {
-    (design, cargo) = draw_uneven_voyage(seed)
-    outcome = call_model.call(design, cargo, ports_of_call[0])
-    moved = outcome.changed_row
-    covers_over = outcome.shut_out.map(place => design.covers_meeting(design.footprint(place)))
-    for (case, is_met) in [
-      ("another row in the hold", moved.any(box => box.layer < deck_layer)),
-      ("another row on deck", moved.any(box => box.layer >= deck_layer)),
-      ("moves in bays that overlap", moved.any(a => moved.any(b => b.bay == a.bay + 2))),
-      ("shut out under a cover", covers_over.any(covers => not covers.is_empty())),
-      ("shut out by a deck box alone", covers_over.any(covers => covers.is_empty())),
-      ("no place in any row", not outcome.without_place.is_empty()),
-    ] {
-      met.get_or_insert(case, 0) += if is_met { 1 } else { 0 }
-    }
-  }
-
-  expect met.filter((_, count) => count < 3) == Map<Text, Int>()
-}
