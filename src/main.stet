@@ -7,6 +7,7 @@ import ./calls { Call }
 import ./codes { Code }
 import ./entries { BadFile }
 import ./lifts
+import ./missing_covers
 import ./plans
 import ./ports { Port }
 import ./problems { is_sound }
@@ -120,7 +121,8 @@ fn lift(stow: Stow, wanted: Code) -> u8 {
     fails Stop { exit_code: 2, .. }
   } else if print_lines failed _ {
     fails Stop { exit_code: 3, .. }
-  } else if is_sound(stow) and not lifts.are_covers_in_doubt(stow.ship, [wanted] + to_lift) {
+  } else if is_sound(stow)
+      and not missing_covers.are_covers_in_doubt(stow.ship, [wanted] + to_lift) {
     succeeds and result == 0
   } else {
     fails Stop { exit_code: 1, .. }
@@ -174,14 +176,15 @@ fn plan_call(stow: Stow, port: Port) -> Call {
 spec fn needs_a_warning(call: Call) -> Bool {
   any box: Code {
     call.fate_of(box) == :no_place
-      or (call.fate_of(box) != :untouched and lifts.are_covers_in_doubt(call.arrival.ship, [box]))
+      or (call.fate_of(box) != :untouched
+        and missing_covers.are_covers_in_doubt(call.arrival.ship, [box]))
   }
 }
 
 fn warn_about(call: Call) {
   claim if needs_a_warning(call) { fails Stop { exit_code: 1, .. } } else { succeeds }
 
-  proof lifts.doubt_comes_from_one_box(call.arrival.ship, call.taken_off())
+  proof missing_covers.doubt_comes_from_one_box(call.arrival.ship, call.taken_off())
   var warnings = List<Text>()
   if wording.cover_warning(call.arrival.ship, call.taken_off()) is some(warning) {
     warnings.push(warning)

@@ -117,6 +117,10 @@ pub spec fn Ship.has_slot_in(self, level: Level, bay: Int, row: Int, tier: Int) 
   }
 }
 
+pub spec fn Ship.is_in(self, level: Level, code: Code) -> Bool {
+  @has_slot_in(level, code.fore_bay(), code.row, code.tier)
+}
+
 pub spec fn Ship.has_stack(self, level: Level, bay: Int, row: Int) -> Bool {
   any stack, _ in @stacks {
     stack.level == level and stack.bay == bay and stack.row == row

@@ -1,7 +1,7 @@
 // Puts places, problems and plans into words.
 import ./calls { Call, Step }
 import ./codes { Code, End }
-import ./lifts
+import ./missing_covers
 import ./problems { Gap, Overlap }
 import ./rows { Side }
 import ./ships { Ship }
@@ -84,10 +84,13 @@ pub fn doubt(reason: Str) -> Text { "don't rely on this list: {reason}" }
 // Returns the one warning about covers, if any, for taking these boxes off.
 pub fn cover_warning(ship: Ship, boxes: [Code]) -> Text? {
   proved require every box in boxes { ship.fits(box) }
-  claim (result is not none) == lifts.are_covers_in_doubt(ship, boxes)
+  claim (result is not none) == missing_covers.are_covers_in_doubt(ship, boxes)
 
-  if lifts.first_uncovered(ship, boxes) is some(box) { return doubt("no cover is over {box}") }
-  slot = try lifts.first_exposed(ship, boxes)
+  if missing_covers.first_uncovered(ship, boxes) is some(box) {
+    return doubt("no cover is over {box}")
+  }
+
+  slot = try missing_covers.first_exposed(ship, boxes)
   doubt("no cover is over row {slot.row.zero_pad(2)} in bay {slot.bay.zero_pad(2)}")
 }
 
