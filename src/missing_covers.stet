@@ -6,11 +6,11 @@ import ./ships { Ship }
 
 // Whether a `cover` line may be wrong or missing where the boxes on `list` come out.
 pub spec fn are_covers_in_doubt(ship: Ship, list: [Code]) -> Bool {
-  misses_a_cover(ship, list) or works_an_exposed_bay(ship, list)
+  lifts_an_uncovered_box(ship, list) or works_an_exposed_bay(ship, list)
 }
 
 // Whether the profile gives covers, and yet a box that has to come out of the hold is uncovered.
-spec fn misses_a_cover(ship: Ship, list: [Code]) -> Bool {
+spec fn lifts_an_uncovered_box(ship: Ship, list: [Code]) -> Bool {
   not ship.covers.is_empty() and any code in list { is_uncovered(ship, code) }
 }
 
@@ -49,15 +49,16 @@ pub proof fn doubt_comes_from_one_box(ship: Ship, list: [Code]) {
 // Returns the box to warn of, if a forgotten `cover` line may have left boxes off `list`.
 pub fn first_uncovered(ship: Ship, list: [Code]) -> Code? {
   proved require every code in list { ship.fits(code) }
-  claim (result is not none) == misses_a_cover(ship, list)
+  claim (result is not none) == lifts_an_uncovered_box(ship, list)
   claim if result is some(code) { is_uncovered(ship, code) and list.has(code) }
 
   if ship.covers.is_empty() { return none }
   covers = Strips.of(ship.cover_blocks())
-  list.first_where(code => lacks_a_cover(ship, covers, code))
+  list.first_where(code => is_uncovered_by_lookup(ship, covers, code))
 }
 
-fn lacks_a_cover(ship: Ship, covers: Strips, code: Code) -> Bool {
+// Works out `is_uncovered`, but looks only at the covers that are in line with the box.
+fn is_uncovered_by_lookup(ship: Ship, covers: Strips, code: Code) -> Bool {
   claim if ship.fits(code) and (every cover: Block { covers.has(cover) == ship.has_cover(cover) }) {
     result == is_uncovered(ship, code)
   }
@@ -68,19 +69,22 @@ fn lacks_a_cover(ship: Ship, covers: Strips, code: Code) -> Bool {
   })
 }
 
-// Returns a slot in the row to warn of, if a bay that `list` works has a row with no cover over it.
-pub fn first_exposed(ship: Ship, list: [Code]) -> Code? {
+// One row of one short bay's hold.
+pub data HoldRow { bay: TwoDigits, row: TwoDigits }
+
+// Returns the row to warn of, if a bay that `list` works has a row with no cover over it.
+pub fn first_exposed(ship: Ship, list: [Code]) -> HoldRow? {
   proved require every code in list { ship.fits(code) }
   claim (result is not none) == works_an_exposed_bay(ship, list)
 
   // It's in the lowest such bay, and in that bay's lowest-numbered exposed row.
-  claim if result is some(slot) {
-    works(ship, list, slot.bay) and is_exposed(ship, slot.bay, slot.row)
+  claim if result is some(first) {
+    works(ship, list, first.bay) and is_exposed(ship, first.bay, first.row)
   }
 
   claim every bay: TwoDigits, row: TwoDigits {
     if works(ship, list, bay) and is_exposed(ship, bay, row) {
-      result is some(slot) and (slot.bay, slot.row) <= (bay, row)
+      result is some(first) and (first.bay, first.row) <= (bay, row)
     }
   }
 
@@ -92,7 +96,9 @@ pub fn first_exposed(ship: Ship, list: [Code]) -> Code? {
       every row: TwoDigits { not (worked.has(earlier) and is_exposed(ship, earlier, row)) }
     }
 
-    if worked.has(bay) and first_exposed_in(ship, covers, bay) is some(slot) { return slot }
+    if worked.has(bay) and first_exposed_in(ship, covers, bay) is some(row) {
+      return HoldRow { bay, row }
+    }
   }
 
   none
@@ -114,12 +120,12 @@ fn worked_bays(ship: Ship, list: [Code]) -> Set<Int> {
   worked
 }
 
-fn first_exposed_in(ship: Ship, covers: Strips, bay: TwoDigits) -> Code? {
+fn first_exposed_in(ship: Ship, covers: Strips, bay: TwoDigits) -> TwoDigits? {
   proved require bay % 2 == 1 and not ship.covers.is_empty()
   proved require every cover: Block { covers.has(cover) == ship.has_cover(cover) }
-  claim if result is some(slot) { slot.bay == bay and is_exposed(ship, bay, slot.row) }
+  claim if result is some(first) { is_exposed(ship, bay, first) }
   claim every row: TwoDigits {
-    if is_exposed(ship, bay, row) { result is some(slot) and slot.row <= row }
+    if is_exposed(ship, bay, row) { result is some(first) and first <= row }
   }
 
   for row in 0..100 {
@@ -127,7 +133,7 @@ fn first_exposed_in(ship: Ship, covers: Strips, bay: TwoDigits) -> Code? {
 
     slot = ship.bottom_of_hold(bay, row) else continue
     prove ship.fits(slot) and is_uncovered(ship, slot) == is_exposed(ship, bay, row)
-    if lacks_a_cover(ship, covers, slot) { return slot }
+    if is_uncovered_by_lookup(ship, covers, slot) { return row }
   }
 
   none

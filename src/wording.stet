@@ -90,8 +90,8 @@ pub fn cover_warning(ship: Ship, boxes: [Code]) -> Text? {
     return doubt("no cover is over {box}")
   }
 
-  slot = try missing_covers.first_exposed(ship, boxes)
-  doubt("no cover is over row {slot.row.zero_pad(2)} in bay {slot.bay.zero_pad(2)}")
+  exposed = try missing_covers.first_exposed(ship, boxes)
+  doubt("no cover is over row {exposed.row.zero_pad(2)} in bay {exposed.bay.zero_pad(2)}")
 }
 
 fn overlap_line(overlap: Overlap) -> Text {
