@@ -1,4 +1,6 @@
 // The slots that a ship has, and whether a code names one of them.
+part ships/covers, ships/refusals
+
 import ./blocks { Block }
 import ./codes { Code, End, TwoDigits, fills, tier_step }
 import ./rows
@@ -80,28 +82,6 @@ pub type Ship {
 
   claim every bay in @bulkheads { bay % 2 == 0 }
 
-// Whether the cover lies where these two deck rows are in a bay, or where they would be.
-spec fn is_under_both(
-  stacks: Map<Stack, Span>,
-  cover: Block,
-  bay: Int,
-  a: TwoDigits,
-  b: TwoDigits,
-) -> Bool {
-  has_center_row = stacks.has(Stack { level: :deck, bay, row: 0 })
-  cover.fore_bay <= bay <= cover.aft_bay and every row in [a, b] {
-    cover.port_edge < rows.offset(row, has_center_row) < cover.starboard_edge
-  }
-}
-
-// Whether two covers have a bay in common, and all of `inner`'s width is within `outer`'s.
-spec fn lies_within(inner: Block, outer: Block) -> Bool {
-  inner.fore_bay <= outer.aft_bay
-    and outer.fore_bay <= inner.aft_bay
-    and outer.port_edge <= inner.port_edge
-    and inner.starboard_edge <= outer.starboard_edge
-}
-
 spec fn are_tiers(tiers: Span) -> Bool {
   tiers.first >= 2 and tiers.first % 2 == 0 and tiers.last % 2 == 0
 }
@@ -129,56 +109,6 @@ pub spec fn Ship.has_stack(self, level: Level, bay: Int, row: Int) -> Bool {
 
 pub spec fn Ship.has_same_slots_as(self, other: Ship) -> Bool {
   identical(@stacks, other.stacks) and identical(@tiers, other.tiers)
-}
-
-pub type BadLayout =
-  | even_bay
-  | odd_tier
-  | hold_not_below_deck
-  | repeated(bay: Int, row: Int)
-  | no_deck_row(bays: Span, row: Int)
-  | no_deck_slots(bay: Int)
-  | cover_out_of_line
-  | covers_overlap(bay: Int)
-  | cover_within_another(bay: Int)
-  | odd_bulkhead
-  | bulkhead_not_between_bays
-
-pub BadLayout is Shown {
-  fn text(self) -> Text {
-    match self {
-      :even_bay => "give the short bays, which have odd numbers"
-      :odd_tier => "tiers have even numbers, from 02 up"
-      :hold_not_below_deck => "every hold tier has to be below every deck tier"
-      :repeated(bay, row) => "bay {bay.zero_pad(2)} row {row.zero_pad(2)} is already given"
-      :no_deck_row(bays, row) if bays.first == bays.last =>
-        "bay {bays.first.zero_pad(2)} has no row {row.zero_pad(2)} on deck"
-      :no_deck_row(Span { first, last }, row) =>
-        "bays {first.zero_pad(2)}-{last.zero_pad(2)} have no row {row.zero_pad(2)} on deck"
-      :no_deck_slots(bay) => "bay {bay.zero_pad(2)} has no slots on deck"
-      :cover_out_of_line => "only some of the cover's bays have a center row on deck"
-      :covers_overlap(bay) =>
-        "it overlaps an earlier cover by more than one row in bay {bay.zero_pad(2)}"
-      :cover_within_another(bay) => "it overlaps an earlier cover in bay {bay.zero_pad(2)},"
-        + " and a cover that's one row wide can't share its row"
-      :odd_bulkhead => "a bulkhead takes the even number between two short bays"
-      :bulkhead_not_between_bays => "a bulkhead needs slots in both bays beside it"
-    }
-  }
-}
-
-// Why a code names no place on a ship.
-pub type Misfit = no_bay(Int) | no_slot(Int) | rows_out_of_line | crosses_bulkhead
-
-pub Misfit is Shown {
-  fn text(self) -> Text {
-    match self {
-      :no_bay(bay) => "the ship has no bay {bay.zero_pad(2)}"
-      :no_slot(bay) => "bay {bay.zero_pad(2)} has no slot in that row and tier"
-      :rows_out_of_line => "only one of its two bays has a center row, so their rows don't line up"
-      :crosses_bulkhead => "there's a bulkhead between its two bays"
-    }
-  }
 }
 
 pub fn Ship.new() -> Ship { Ship {} }
@@ -287,130 +217,6 @@ fn stacks_in(level: Level, bays: Span, row_numbers: Span) -> List<Stack> {
   }
 
   stacks
-}
-
-// How far the middle of a deck row is to starboard, in one bay.
-spec fn Ship.deck_offset(self, bay: Int, row: TwoDigits) -> Int {
-  rows.offset(row, @has_stack(:deck, bay, 0))
-}
-
-// Whether `cover` is as long as `bays`, and in each of them ends at the outer sides of the two
-// rows.
-pub spec fn Ship.is_cover_for(
-  self,
-  cover: Block,
-  bays: Span,
-  from_row: TwoDigits,
-  to_row: TwoDigits,
-) -> Bool {
-  cover.fore_bay == bays.first
-    and cover.aft_bay == bays.last
-    and every bay in bays.first..=bays.last {
-      from = @deck_offset(bay, from_row)
-      to = @deck_offset(bay, to_row)
-      if bay % 2 == 1 {
-        cover.port_edge == min(from, to) - 1 and cover.starboard_edge == max(from, to) + 1
-      }
-    }
-}
-
-// In a bay, a new cover and an earlier one share no row, or just one if both are wider than that.
-spec fn Ship.has_room_for_cover(self, bays: Span, from_row: TwoDigits, to_row: TwoDigits) -> Bool {
-  from = @deck_offset(bays.first, from_row)
-  to = @deck_offset(bays.first, to_row)
-  every cover in @covers {
-    block = cover.block
-    first_shared = max(min(from, to), block.port_edge + 1)
-    last_shared = min(max(from, to), block.starboard_edge - 1)
-    are_both_wider = from_row != to_row and block.port_edge + 1 < block.starboard_edge - 1
-    if block.fore_bay <= bays.last and bays.first <= block.aft_bay {
-      first_shared > last_shared or (first_shared == last_shared and are_both_wider)
-    }
-  }
-}
-
-fn Ship.has_deck_row_in(self, bays: Span, row: TwoDigits) -> Bool {
-  claim result == any bay: Int { bays.has_short_bay(bay) and @has_stack(:deck, bay, row) }
-
-  any bay in bays.first..=bays.last {
-    bay % 2 == 1 and @stacks.has(Stack { level: :deck, bay, row })
-  }
-}
-
-fn Ship.has_deck_slots(self, bay: Int) -> Bool {
-  claim result == any row: TwoDigits { @has_stack(:deck, bay, row) }
-
-  any row in 0..100 { @stacks.has(Stack { level: :deck, bay, row }) }
-}
-
-// Adds a hatch cover that lies under two deck rows and all that are physically between them. It has
-// that width in each of its bays, even in one whose deck is narrower.
-pub fn Ship.add_cover(edit self, name: Str, bays: Span, from_row: TwoDigits, to_row: TwoDigits) {
-  claim succeeds
-    == (bays.first % 2 == 1
-      and bays.last % 2 == 1
-      and (any bay: Int { bays.has_short_bay(bay) and @has_stack(:deck, bay, from_row) })
-      and (any bay: Int { bays.has_short_bay(bay) and @has_stack(:deck, bay, to_row) })
-      and every bay in bays.first..=bays.last {
-        if bay % 2 == 1 {
-          (any row: TwoDigits { @has_stack(:deck, bay, row) })
-            and @has_stack(:deck, bay, 0) == @has_stack(:deck, bays.first, 0)
-        }
-      }
-      and (old self).has_room_for_cover(bays, from_row, to_row))
-
-  claim if succeeds {
-    @covers.last() is some(cover)
-      and @covers == old @covers + [cover]
-      and cover.name == name
-      and @is_cover_for(cover.block, bays, from_row, to_row)
-  }
-
-  claim @has_same_slots_as(old self)
-  claim if fails { @covers == old @covers }
-
-  if not are_short_bays(bays) { fail BadLayout.even_bay }
-
-  for row in [from_row, to_row] {
-    if not @has_deck_row_in(bays, row) { fail BadLayout.no_deck_row(bays, row) }
-  }
-
-  has_center_row = @has_center_row(bays.first, :deck)
-  for bay in bays.first..=bays.last by 2 {
-    invariant every done in bays.first..bay {
-      if done % 2 == 1 {
-        @has_deck_slots(done) and @has_stack(:deck, done, 0) == has_center_row
-      }
-    }
-
-    if not @has_deck_slots(bay) { fail BadLayout.no_deck_slots(bay) }
-    if @has_center_row(bay, :deck) != has_center_row { fail BadLayout.cover_out_of_line }
-  }
-
-  deck = @tiers.get(:deck) else panic("a ship with a deck stack has deck tiers")
-  from = rows.offset(from_row, has_center_row)
-  to = rows.offset(to_row, has_center_row)
-  cover = Block {
-    code: none,
-    height: deck.first - 1,
-    fore_bay: bays.first,
-    aft_bay: bays.last,
-    port_edge: min(from, to) - rows.box_width / 2,
-    starboard_edge: max(from, to) + rows.box_width / 2,
-  }
-
-  // Two covers may share one row, since a box can stand on their seam.
-  if @covers.first_where(other => cover.width_shared_with(other.block) > rows.box_width)
-      is some(other) {
-    fail BadLayout.covers_overlap(max(cover.fore_bay, other.block.fore_bay))
-  }
-
-  // It's no seam if that row is all of one cover.
-  if @covers.first_where(other => cover.nests_with(other.block)) is some(other) {
-    fail BadLayout.cover_within_another(max(cover.fore_bay, other.block.fore_bay))
-  }
-
-  @covers.push(Cover { name, block: cover })
 }
 
 pub fn Ship.cover_blocks(self) -> List<Block> { @covers.map(cover => cover.block) }
