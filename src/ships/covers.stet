@@ -5,16 +5,7 @@ part of ships
 // that width in each of its bays, even in one whose deck is narrower.
 pub fn Ship.add_cover(edit self, name: Str, bays: Span, from_row: TwoDigits, to_row: TwoDigits) {
   claim succeeds
-    == (bays.first % 2 == 1
-      and bays.last % 2 == 1
-      and (any bay: Int { bays.has_short_bay(bay) and @has_stack(:deck, bay, from_row) })
-      and (any bay: Int { bays.has_short_bay(bay) and @has_stack(:deck, bay, to_row) })
-      and every bay in bays.first..=bays.last {
-        if bay % 2 == 1 {
-          (any row: TwoDigits { @has_stack(:deck, bay, row) })
-            and @has_stack(:deck, bay, 0) == @has_stack(:deck, bays.first, 0)
-        }
-      }
+    == ((old self).has_deck_for_cover(bays, from_row, to_row)
       and (old self).has_room_for_cover(bays, from_row, to_row))
 
   claim if succeeds {
@@ -26,6 +17,15 @@ pub fn Ship.add_cover(edit self, name: Str, bays: Span, from_row: TwoDigits, to_
 
   claim @has_same_slots_as(old self)
   claim if fails { @covers == old @covers }
+
+  @check_deck_for_cover(bays, from_row, to_row)
+  block = @measure_cover(bays, from_row, to_row)
+  if @clash_with(block) is some(clash) { fail clash }
+  @covers.push(Cover { name, block })
+}
+
+fn Ship.check_deck_for_cover(self, bays: Span, from_row: TwoDigits, to_row: TwoDigits) {
+  claim succeeds == @has_deck_for_cover(bays, from_row, to_row)
 
   if not are_short_bays(bays) { fail BadLayout.even_bay }
 
@@ -44,31 +44,6 @@ pub fn Ship.add_cover(edit self, name: Str, bays: Span, from_row: TwoDigits, to_
     if not @has_deck_slots(bay) { fail BadLayout.no_deck_slots(bay) }
     if @has_center_row(bay, :deck) != has_center_row { fail BadLayout.cover_out_of_line }
   }
-
-  deck = @tiers.get(:deck) else panic("a ship with a deck stack has deck tiers")
-  from = rows.offset(from_row, has_center_row)
-  to = rows.offset(to_row, has_center_row)
-  cover = Block {
-    code: none,
-    height: deck.first - 1,
-    fore_bay: bays.first,
-    aft_bay: bays.last,
-    port_edge: min(from, to) - rows.box_width / 2,
-    starboard_edge: max(from, to) + rows.box_width / 2,
-  }
-
-  // Two covers may share one row, since a box can stand on their seam.
-  if @covers.first_where(other => cover.width_shared_with(other.block) > rows.box_width)
-      is some(other) {
-    fail BadLayout.covers_overlap(max(cover.fore_bay, other.block.fore_bay))
-  }
-
-  // It's no seam if that row is all of one cover.
-  if @covers.first_where(other => cover.nests_with(other.block)) is some(other) {
-    fail BadLayout.cover_within_another(max(cover.fore_bay, other.block.fore_bay))
-  }
-
-  @covers.push(Cover { name, block: cover })
 }
 
 fn Ship.has_deck_row_in(self, bays: Span, row: TwoDigits) -> Bool {
@@ -83,6 +58,52 @@ fn Ship.has_deck_slots(self, bay: Int) -> Bool {
   claim result == any row: TwoDigits { @has_stack(:deck, bay, row) }
 
   any row in 0..100 { @stacks.has(Stack { level: :deck, bay, row }) }
+}
+
+fn Ship.measure_cover(self, bays: Span, from_row: TwoDigits, to_row: TwoDigits) -> Block {
+  deck = @tiers.get(:deck) else panic("a ship with a deck stack has deck tiers")
+  has_center_row = @has_center_row(bays.first, :deck)
+  from = rows.offset(from_row, has_center_row)
+  to = rows.offset(to_row, has_center_row)
+  Block {
+    code: none,
+    height: deck.first - 1,
+    fore_bay: bays.first,
+    aft_bay: bays.last,
+    port_edge: min(from, to) - rows.box_width / 2,
+    starboard_edge: max(from, to) + rows.box_width / 2,
+  }
+}
+
+// Returns why a new cover can't lie beside those that the ship has, or none if it can.
+fn Ship.clash_with(self, cover: Block) -> BadLayout? {
+  // Two covers may share one row, since a box can stand on their seam.
+  if @covers.first_where(other => cover.width_shared_with(other.block) > rows.box_width)
+      is some(other) {
+    return :covers_overlap(max(cover.fore_bay, other.block.fore_bay))
+  }
+
+  // It's no seam if that row is all of one cover.
+  if @covers.first_where(other => cover.nests_with(other.block)) is some(other) {
+    return :cover_within_another(max(cover.fore_bay, other.block.fore_bay))
+  }
+
+  none
+}
+
+// Each of a cover's rows is on deck in one of its short bays. All of those have slots on deck, and
+// either all or none have a center row there.
+spec fn Ship.has_deck_for_cover(self, bays: Span, from_row: TwoDigits, to_row: TwoDigits) -> Bool {
+  bays.first % 2 == 1
+    and bays.last % 2 == 1
+    and (any bay: Int { bays.has_short_bay(bay) and @has_stack(:deck, bay, from_row) })
+    and (any bay: Int { bays.has_short_bay(bay) and @has_stack(:deck, bay, to_row) })
+    and every bay in bays.first..=bays.last {
+      if bay % 2 == 1 {
+        (any row: TwoDigits { @has_stack(:deck, bay, row) })
+          and @has_stack(:deck, bay, 0) == @has_stack(:deck, bays.first, 0)
+      }
+    }
 }
 
 // Whether `cover` is as long as `bays`, and in each of them ends at the outer sides of the two
