@@ -27,14 +27,14 @@ pub fn Block.width_shared_with(self, other: Block) -> Int {
 }
 
 // Whether two blocks share the whole width of one of them, in some bay.
-pub fn Block.nests_with(self, other: Block) -> Bool {
+pub fn Block.shares_a_whole_width_with(self, other: Block) -> Bool {
   @width_shared_with(other) == min(@width(), other.width())
 }
 
 fn Block.width(self) -> Int { @starboard_edge - @port_edge }
 
 // Whether this block is wholly over `lower`, so that whatever is above it is above `lower` too.
-fn Block.is_within(self, lower: Block) -> Bool {
+fn Block.is_cleared_along_with(self, lower: Block) -> Bool {
   @height >= lower.height
     and lower.fore_bay <= @fore_bay
     and @aft_bay <= lower.aft_bay
@@ -103,7 +103,7 @@ fn Strips.widen(edit self, block: Block) {
     @has_any_below(upper) == ((old self).has_any_below(upper) or upper.is_above(block))
   }
 
-  if not @any_in_line(block, lower => block.is_within(lower)) { @add(block) }
+  if not @any_in_line(block, lower => block.is_cleared_along_with(lower)) { @add(block) }
 }
 
 pub spec fn is_in_the_way(block: Block, wanted: [Block], lifted: [Block]) -> Bool {

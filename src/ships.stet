@@ -65,8 +65,8 @@ pub type Ship {
   claim every at, cover in @covers {
     every earlier in @covers[..at] {
       every bay: Int, a: TwoDigits, b: TwoDigits {
-        if is_under_both(@stacks, cover.block, bay, a, b)
-            and is_under_both(@stacks, earlier.block, bay, a, b) {
+        if share_a_row(@stacks, cover.block, earlier.block, bay, a)
+            and share_a_row(@stacks, cover.block, earlier.block, bay, b) {
           a == b
         }
       }
@@ -76,7 +76,8 @@ pub type Ship {
   // In no bay is one cover's whole width within another's.
   claim every at, cover in @covers {
     every earlier in @covers[..at] {
-      not lies_within(cover.block, earlier.block) and not lies_within(earlier.block, cover.block)
+      not spans_the_width_of(cover.block, earlier.block)
+        and not spans_the_width_of(earlier.block, cover.block)
     }
   }
 

@@ -111,7 +111,7 @@ fn stacks_in(level: Level, bays: Span, row_numbers: Span) -> List<Stack> {
 
 // Adds a bulkhead between the two short bays that are beside `bay`.
 pub fn Ship.add_bulkhead(edit self, bay: TwoDigits) {
-  claim succeeds == (bay % 2 == 0 and @has_short_bay(bay - 1) and @has_short_bay(bay + 1))
+  claim succeeds == (bay % 2 == 0 and @has_stacks_in_bay(bay - 1) and @has_stacks_in_bay(bay + 1))
   claim every other: Int {
     @bulkheads.has(other) == ((old @bulkheads).has(other) or (succeeds and other == bay))
   }
@@ -126,7 +126,7 @@ pub fn Ship.add_bulkhead(edit self, bay: TwoDigits) {
   claim @has_same_slots_as(old self) and @covers == old @covers
 
   if bay % 2 == 1 { fail BadLayout.odd_bulkhead }
-  if not (@has_short_bay(bay - 1) and @has_short_bay(bay + 1)) {
+  if not (@has_stacks_in_bay(bay - 1) and @has_stacks_in_bay(bay + 1)) {
     fail BadLayout.bulkhead_not_between_bays
   }
 

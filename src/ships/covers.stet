@@ -84,7 +84,7 @@ fn Ship.clash_with(self, cover: Block) -> BadLayout? {
   }
 
   // It's no seam if that row is all of one cover.
-  if @covers.first_where(other => cover.nests_with(other.block)) is some(other) {
+  if @covers.first_where(other => cover.shares_a_whole_width_with(other.block)) is some(other) {
     return :cover_within_another(max(cover.fore_bay, other.block.fore_bay))
   }
 
@@ -146,22 +146,22 @@ spec fn Ship.has_room_for_cover(self, bays: Span, from_row: TwoDigits, to_row: T
   }
 }
 
-// Whether the cover lies where these two deck rows are in a bay, or where they would be.
-spec fn is_under_both(
+// Whether both covers lie where this deck row is in a bay, or where it would be.
+spec fn share_a_row(
   stacks: Map<Stack, Span>,
-  cover: Block,
+  a: Block,
+  b: Block,
   bay: Int,
-  a: TwoDigits,
-  b: TwoDigits,
+  row: TwoDigits,
 ) -> Bool {
-  has_center_row = stacks.has(Stack { level: :deck, bay, row: 0 })
-  cover.fore_bay <= bay <= cover.aft_bay and every row in [a, b] {
-    cover.port_edge < rows.offset(row, has_center_row) < cover.starboard_edge
+  middle = rows.offset(row, stacks.has(Stack { level: :deck, bay, row: 0 }))
+  every cover in [a, b] {
+    cover.fore_bay <= bay <= cover.aft_bay and cover.port_edge < middle < cover.starboard_edge
   }
 }
 
 // Whether two covers have a bay in common, and all of `inner`'s width is within `outer`'s.
-spec fn lies_within(inner: Block, outer: Block) -> Bool {
+spec fn spans_the_width_of(outer: Block, inner: Block) -> Bool {
   inner.fore_bay <= outer.aft_bay
     and outer.fore_bay <= inner.aft_bay
     and outer.port_edge <= inner.port_edge

@@ -40,7 +40,7 @@ pub fn Ship.misfit(self, code: Code) -> Misfit? {
 
   for bay in [code.fore_bay(), code.aft_bay()] {
     if @has_slot(bay, code.row, code.tier) { continue }
-    return if @has_short_bay(bay) { :no_slot(bay) } else { :no_bay(bay) }
+    return if @has_stacks_in_bay(bay) { :no_slot(bay) } else { :no_bay(bay) }
   }
 
   level = @level_of(code.tier)
@@ -58,7 +58,7 @@ pub fn Ship.has_slots_for(self, code: Code) -> Bool {
   End.all.all(end => @has_slot(code.bay_at(end), code.row, code.tier)) and @misfit(code) is none
 }
 
-fn Ship.has_short_bay(self, bay: Int) -> Bool {
+fn Ship.has_stacks_in_bay(self, bay: Int) -> Bool {
   claim result == any row: Int { @has_stack(:hold, bay, row) or @has_stack(:deck, bay, row) }
 
   prove every stack, _ in @stacks {
