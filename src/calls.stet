@@ -186,37 +186,19 @@ pub fn Call.close(edit self, cover: Size) {
   prove every other: Code { fate_after(@steps, other) == fate_after(old @steps, other) }
 }
 
-// Puts a box that was set aside at `found`, or if that's none, leaves it on the quay.
-pub fn Call.put_back(edit self, box: Code, found: Code?) {
-  proved require @fate_of(box) == :set_aside
+pub fn Call.put_back(edit self, box: Code, place: Code) {
+  proved require @fate_of(box) == :set_aside and @can_put(box, place)
 
   // It goes to the nearest row that has a place, which is its own if that has one.
-  proved require if found is some(place) {
-    @can_put(box, place) and every other: Code {
-      if @can_put(box, other) { restows.is_no_farther(@stow.ship, box, place.row, other.row) }
-    }
-  } else {
-    every place: Code { not @can_put(box, place) }
+  proved require every other: Code {
+    if @can_put(box, other) { restows.is_no_farther(@stow.ship, box, place.row, other.row) }
   }
 
   claim @follows(old self)
-  claim @fate_of(box) == if found is some(place) { :put_back(place) } else { :no_place }
+  claim @fate_of(box) == :put_back(place)
   claim every other: Code { other == box or @fate_of(other) == (old self).fate_of(other) }
-  claim every code: Code { @stow.has(code) == ((old @stow).has(code) or found == code) }
+  claim every code: Code { @stow.has(code) == (code == place or (old @stow).has(code)) }
   claim every cover: Size { @is_open(cover) == (old self).is_open(cover) }
-
-  place = found else {
-    @steps.push(:no_place(box))
-    prove every other: Code {
-      other == box or fate_after(@steps, other) == fate_after(old @steps, other)
-    }
-
-    prove every cover: Size {
-      is_open_after(@steps, cover) == is_open_after(old @steps, cover)
-    }
-
-    return
-  }
 
   spec moved = Code { ..box, row: place.row }
   prove restows.is_free_for(@stow, moved, place) and not @stow.has(place)
@@ -242,6 +224,23 @@ pub fn Call.put_back(edit self, box: Code, found: Code?) {
   }
 
   prove every code, _ in @stow.counts { code == place or (old @stow).has(code) }
+}
+
+pub fn Call.leave_on_quay(edit self, box: Code) {
+  proved require @fate_of(box) == :set_aside and every place: Code { not @can_put(box, place) }
+  claim @follows(old self) and identical(@stow, old @stow)
+  claim @fate_of(box) == :no_place
+  claim every other: Code { other == box or @fate_of(other) == (old self).fate_of(other) }
+  claim every cover: Size { @is_open(cover) == (old self).is_open(cover) }
+
+  @steps.push(:no_place(box))
+  prove every other: Code {
+    other == box or fate_after(@steps, other) == fate_after(old @steps, other)
+  }
+
+  prove every cover: Size {
+    is_open_after(@steps, cover) == is_open_after(old @steps, cover)
+  }
 }
 
 // Returns the boxes that were discharged or set aside, in the order of their steps.

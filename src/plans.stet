@@ -391,7 +391,7 @@ fn try_other_rows(edit call: Call, waiting: [Code], overhead: Strips) {
 
     prove waiting.has(box) and not waiting[..at].has(box)
     if at == 0 or box.bay != waiting[at - 1].bay { rows_left = rows.all() }
-    place = restows.nearest_place(call.stow, box, overhead, edit rows_left)
+    nearest = restows.nearest_place(call.stow, box, overhead, edit rows_left)
     prove every other: Code {
       call.can_put(box, other) == restows.is_open_place(call.stow, box, overhead, other)
     } by {
@@ -399,7 +399,7 @@ fn try_other_rows(edit call: Call, waiting: [Code], overhead: Strips) {
     }
 
     spec before = call
-    call.put_back(box, place)
+    if nearest is some(place) { call.put_back(box, place) } else { call.leave_on_quay(box) }
     proof a_restow_shuts_nothing_out(before, call, overhead, call.arrival.ship.level_of(box.tier))
     prove every other: Code {
       if restows.is_open_place(call.stow, box, overhead, other) { rows_left.has(other.row) }
