@@ -198,9 +198,9 @@ fn work_section(edit call: Call, boxes: [Code], covers: [Size]) {
 
   close(edit call, covers)
   waiting_on_deck = put_back(edit call, on_deck)
-  open_sky = Strips.of([])
-  proof nothing_shuts_out_the_deck(call, open_sky)
-  try_other_rows(edit call, waiting_on_deck, open_sky)
+  nothing = Strips.of([])
+  proof nothing_shuts_out_the_deck(call, nothing)
+  try_other_rows(edit call, waiting_on_deck, nothing)
 }
 
 fn take_off(edit call: Call, boxes: [Code]) {
@@ -315,7 +315,7 @@ fn put_back(edit call: Call, boxes: [Code]) -> List<Code> {
       a_free_place_can_be_reached(call, boxes, box, place)
     }
 
-    if restows.place_for(call.stow, box) is some(place) {
+    if restows.place_in_row(call.stow, box) is some(place) {
       prove every other: TwoDigits {
         restows.is_no_farther(call.stow.ship, box, place.row, other)
       } by {
@@ -393,19 +393,19 @@ fn try_other_rows(edit call: Call, waiting: [Code], overhead: Strips) {
     if at == 0 or box.bay != waiting[at - 1].bay { rows_left = rows.all() }
     nearest = restows.nearest_place(call.stow, box, overhead, edit rows_left)
     prove every other: Code {
-      call.can_put(box, other) == restows.is_open_place(call.stow, box, overhead, other)
+      call.can_put(box, other) == restows.is_unblocked_place(call.stow, box, overhead, other)
     } by {
-      an_open_place_can_be_reached(call, overhead, box, other)
+      an_unblocked_place_can_be_reached(call, overhead, box, other)
     }
 
     spec before = call
     if nearest is some(place) { call.put_back(box, place) } else { call.leave_on_quay(box) }
     proof a_restow_shuts_nothing_out(before, call, overhead, call.arrival.ship.level_of(box.tier))
     prove every other: Code {
-      if restows.is_open_place(call.stow, box, overhead, other) { rows_left.has(other.row) }
+      if restows.is_unblocked_place(call.stow, box, overhead, other) { rows_left.has(other.row) }
     } by {
       if not rows_left.has(other.row) {
-        restows.a_row_keeps_its_place(before.stow, call.stow, box, box, other)
+        restows.a_row_keeps_its_place(before.stow, call.stow, box, other)
       }
     }
   }

@@ -6,8 +6,8 @@ import ./rows
 import ./ships { Ship }
 import ./stows { Stow }
 
-// Returns the new position of the box that was at `code`, or none if its own row has no place.
-pub fn place_for(stow: Stow, code: Code) -> Code? {
+// Returns the lowest free place in the bay, row and level of `code`, if a box is supported there.
+pub fn place_in_row(stow: Stow, code: Code) -> Code? {
   claim every place: Code {
     (result == place)
       == (is_lowest_free(stow, code, place)
@@ -50,20 +50,22 @@ pub fn nearest_place(
   proved require has_every_row_left(stow, code, overhead, rows_left)
   claim has_every_row_left(stow, code, overhead, rows_left)
   claim if result is some(place) {
-    rows_left.has(place.row) and is_open_place(stow, code, overhead, place) and every other: Code {
-      if is_open_place(stow, code, overhead, other) {
-        is_no_farther(stow.ship, code, place.row, other.row)
+    rows_left.has(place.row)
+      and is_unblocked_place(stow, code, overhead, place)
+      and every other: Code {
+        if is_unblocked_place(stow, code, overhead, other) {
+          is_no_farther(stow.ship, code, place.row, other.row)
+        }
       }
-    }
   } else {
-    every place: Code { not is_open_place(stow, code, overhead, place) }
+    every place: Code { not is_unblocked_place(stow, code, overhead, place) }
   }
 
   has_center_row = stow.ship.has_center_row_at(code)
   while rows_left.min_by(row => (rows.distance(code.row, row, has_center_row), row)) is some(row) {
     invariant has_every_row_left(stow, code, overhead, rows_left)
 
-    if place_for(stow, Code { ..code, row }) is some(place)
+    if place_in_row(stow, Code { ..code, row }) is some(place)
         and not overhead.has_any_above(stow.ship.block_of(place)) {
       return place
     }
@@ -98,7 +100,7 @@ pub spec fn is_place_for(stow: Stow, code: Code, place: Code) -> Bool {
     and is_held_up(stow, place, :aft)
 }
 
-pub spec fn is_open_place(stow: Stow, code: Code, overhead: Strips, place: Code) -> Bool {
+pub spec fn is_unblocked_place(stow: Stow, code: Code, overhead: Strips, place: Code) -> Bool {
   is_place_for(stow, code, place) and not overhead.has_any_above(stow.ship.block_of(place))
 }
 
@@ -110,7 +112,7 @@ pub spec fn has_every_row_left(
   rows_left: [TwoDigits],
 ) -> Bool {
   every place: Code {
-    if is_open_place(stow, code, overhead, place) { rows_left.has(place.row) }
+    if is_unblocked_place(stow, code, overhead, place) { rows_left.has(place.row) }
   }
 }
 
@@ -121,20 +123,19 @@ pub spec fn is_no_farther(ship: Ship, code: Code, row: TwoDigits, other: TwoDigi
   to_row < to_other or (to_row == to_other and row <= other)
 }
 
-// A row's place depends on no other row, and is the same for every box of that bay and level.
-pub proof fn a_row_keeps_its_place(before: Stow, after: Stow, box: Code, next: Code, place: Code) {
-  require identical(after.ship, before.ship), box.bay == next.bay
-  require before.ship.level_of(box.tier) == before.ship.level_of(next.tier)
+// A row's place depends on no other row.
+pub proof fn a_row_keeps_its_place(before: Stow, after: Stow, box: Code, place: Code) {
+  require identical(after.ship, before.ship)
   require every code: Code {
     if code.row == place.row { after.has(code) == before.has(code) }
   }
 
-  claim is_place_for(after, next, place) == is_place_for(before, box, place)
+  claim is_place_for(after, box, place) == is_place_for(before, box, place)
 
   prove every code, _ in before.counts { code.row != place.row or after.has(code) }
   prove every code, _ in after.counts { code.row != place.row or before.has(code) }
   prove every other: Code {
-    is_free_for(after, Code { ..next, row: place.row }, other)
+    is_free_for(after, Code { ..box, row: place.row }, other)
       == is_free_for(before, Code { ..box, row: place.row }, other)
   }
 

@@ -11,7 +11,7 @@ fn place_among(listed: Str, digits: Str) -> Text? {
     "hold bays 03-07 rows 01 tiers 02-08",
     "deck bays 01-07 rows 01 tiers 10-14",
   ])
-  place_for(stows.parse(ship, ["{listed}"]), code_of(digits)).map(place => "{place}")
+  place_in_row(stows.parse(ship, ["{listed}"]), code_of(digits)).map(place => "{place}")
 }
 
 test "a box takes the lowest free tier of its own level" {

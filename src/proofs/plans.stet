@@ -148,7 +148,7 @@ spec fn is_over_the_hold(stow: Stow, open_covers: [Size], block: Block) -> Bool 
 }
 
 // Whether the covers allow a place and, if it's in the hold, no deck box is over it.
-spec fn is_in_the_open(call: Call, place: Code) -> Bool {
+spec fn is_clear_of_deck_and_covers(call: Call, place: Code) -> Bool {
   ship = call.arrival.ship
   call.covers_allow(place) and every upper, _ in call.stow.counts {
     if ship.level_of(place.tier) == :hold and ship.level_of(upper.tier) == :deck {
@@ -157,12 +157,12 @@ spec fn is_in_the_open(call: Call, place: Code) -> Bool {
   }
 }
 
-// Whether `overhead` is above just those places of one level that aren't in the open.
+// Whether `overhead` is above just those places of one level that the deck or a cover shuts out.
 spec fn shuts_out(overhead: Strips, call: Call, level: Level) -> Bool {
   ship = call.arrival.ship
   every place: Code {
     if ship.fits(place) and ship.level_of(place.tier) == level {
-      overhead.has_any_above(ship.block_of(place)) == not is_in_the_open(call, place)
+      overhead.has_any_above(ship.block_of(place)) == not is_clear_of_deck_and_covers(call, place)
     }
   }
 }
@@ -178,7 +178,7 @@ proof fn the_deck_and_covers_shut_out_the_hold(call: Call, covers: [Size], overh
   ship = call.arrival.ship
   prove every place: Code {
     if ship.fits(place) and ship.level_of(place.tier) == :hold {
-      overhead.has_any_above(ship.block_of(place)) == not is_in_the_open(call, place)
+      overhead.has_any_above(ship.block_of(place)) == not is_clear_of_deck_and_covers(call, place)
     }
   } by {
     if ship.fits(place) and ship.level_of(place.tier) == :hold {
@@ -190,10 +190,10 @@ proof fn the_deck_and_covers_shut_out_the_hold(call: Call, covers: [Size], overh
       }
 
       prove every at, cover in ship.covers { call.is_open(at) or overhead.has(cover.block) }
-      prove is_in_the_open(call, place) or overhead.has_any_above(ship.block_of(place))
+      prove is_clear_of_deck_and_covers(call, place) or overhead.has_any_above(ship.block_of(place))
       prove every block: Block {
         if overhead.has(block) and block.is_above(ship.block_of(place)) {
-          not is_in_the_open(call, place)
+          not is_clear_of_deck_and_covers(call, place)
         }
       }
     }
@@ -213,7 +213,7 @@ proof fn a_restow_shuts_nothing_out(before: Call, after: Call, overhead: Strips,
 
   prove every place: Code {
     if before.arrival.ship.level_of(place.tier) == level {
-      is_in_the_open(after, place) == is_in_the_open(before, place)
+      is_clear_of_deck_and_covers(after, place) == is_clear_of_deck_and_covers(before, place)
     }
   }
 }
@@ -224,9 +224,9 @@ proof fn nothing_shuts_out_the_deck(call: Call, overhead: Strips) {
   claim shuts_out(overhead, call, :deck)
 }
 
-proof fn an_open_place_can_be_reached(call: Call, overhead: Strips, box: Code, place: Code) {
+proof fn an_unblocked_place_can_be_reached(call: Call, overhead: Strips, box: Code, place: Code) {
   require shuts_out(overhead, call, call.arrival.ship.level_of(box.tier))
-  claim call.can_put(box, place) == restows.is_open_place(call.stow, box, overhead, place)
+  claim call.can_put(box, place) == restows.is_unblocked_place(call.stow, box, overhead, place)
 
   moved = Code { ..box, row: place.row }
   if not restows.is_free_for(call.stow, moved, place) { return }
