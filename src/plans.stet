@@ -189,18 +189,9 @@ fn work_section(edit call: Call, boxes: [Code], covers: [Size]) {
   take_off(edit call, on_deck)
   open(edit call, covers)
   take_off(edit call, in_hold)
-  waiting_in_hold = put_back(edit call, in_hold)
-  if not waiting_in_hold.is_empty() {
-    overhead = over_the_hold(call.stow, covers)
-    proof the_deck_and_covers_shut_out_the_hold(call, covers, overhead)
-    try_other_rows(edit call, waiting_in_hold, overhead)
-  }
-
+  put_back(edit call, in_hold, :hold, open_covers: covers)
   close(edit call, covers)
-  waiting_on_deck = put_back(edit call, on_deck)
-  nothing = Strips.of([])
-  proof nothing_shuts_out_the_deck(call, nothing)
-  try_other_rows(edit call, waiting_on_deck, nothing)
+  put_back(edit call, on_deck, :deck, open_covers: [])
 }
 
 fn take_off(edit call: Call, boxes: [Code]) {
@@ -271,14 +262,29 @@ fn close(edit call: Call, covers: [Size]) {
   }
 }
 
-// Puts back the boxes that have a place in their own row, and returns the rest, lowest first.
-fn put_back(edit call: Call, boxes: [Code]) -> List<Code> {
-  proved require boxes.all_distinct(box => box)
-  proved require every box in boxes {
-    call.fate_of(box) is :discharged | :set_aside and call.covers_allow(box)
-  }
+// Puts back those of one level's boxes that were set aside. All try their own rows before any tries
+// another, so that none loses its place to a box from another row.
+fn put_back(edit call: Call, boxes: [Code], level: Level, open_covers: [Size]) {
+  proved require boxes.all_distinct(box => box) and are_ready_to_go_back(call, boxes)
+  proved require every box in boxes { call.arrival.ship.level_of(box.tier) == level }
+  proved require are_open_for(call, level, open_covers)
+  claim call.follows(old call)
+    and leaves_the_rest(old call, call, boxes)
+    and leaves_the_covers(old call, call)
+  claim every box in boxes { is_settled(call, box) }
 
-  proved require are_at_one_level(call.arrival.ship, boxes) and is_deck_clear_over(call.stow, boxes)
+  waiting = try_own_rows(edit call, boxes)
+
+  // Finding what's overhead can take a pass over the whole ship, which few sections need.
+  if waiting.is_empty() { return }
+  overhead = overhead_at(call, level, open_covers)
+  try_other_rows(edit call, waiting, overhead)
+}
+
+// Puts back the boxes that have a place in their own row, and returns the rest, lowest first.
+fn try_own_rows(edit call: Call, boxes: [Code]) -> List<Code> {
+  proved require boxes.all_distinct(box => box) and are_ready_to_go_back(call, boxes)
+  proved require are_at_one_level(call.arrival.ship, boxes)
   claim call.follows(old call)
     and leaves_the_rest(old call, call, boxes)
     and leaves_the_covers(old call, call)
@@ -331,39 +337,7 @@ fn put_back(edit call: Call, boxes: [Code]) -> List<Code> {
   waiting
 }
 
-// Returns what shuts the crane out of parts of the hold: the closed covers, and the boxes on deck.
-fn over_the_hold(stow: Stow, open_covers: [Size]) -> Strips {
-  claim every block: Block {
-    result.has(block) == is_over_the_hold(stow, open_covers, block)
-  }
-
-  ship = stow.ship
-  on_deck = stow.counts.keys().filter(code => ship.level_of(code.tier) == :deck)
-  opened = Set.of(open_covers)
-  var overhead = on_deck.map(code => ship.block_of(code))
-  prove every block: Block {
-    overhead.has(block) == (block.code is not none and is_over_the_hold(stow, open_covers, block))
-  } by {
-    if block.code is some(code) {
-      prove on_deck.has(code) == (stow.has(code) and ship.level_of(code.tier) == :deck)
-    }
-  }
-
-  spec deck_boxes = overhead
-  for at, cover in ship.covers {
-    invariant every block: Block {
-      overhead.has(block)
-        == (deck_boxes.has(block) or any other in 0..at {
-          ship.covers[other].block == block and not open_covers.has(other)
-        })
-    }
-
-    if not opened.has(at) { overhead.push(cover.block) }
-  }
-
-  Strips.of(overhead)
-}
-
+// Puts each box in the nearest row that has a place for it, or else leaves it on the quay.
 fn try_other_rows(edit call: Call, waiting: [Code], overhead: Strips) {
   proved require waiting.all_distinct(box => box) and are_at_one_level(call.arrival.ship, waiting)
   proved require every box in waiting {
@@ -409,4 +383,47 @@ fn try_other_rows(edit call: Call, waiting: [Code], overhead: Strips) {
       }
     }
   }
+}
+
+fn overhead_at(call: Call, level: Level, open_covers: [Size]) -> Strips {
+  proved require are_open_for(call, level, open_covers)
+  claim shuts_out(result, call, level)
+
+  if level == :deck { return Strips.of([]) }
+  overhead = over_the_hold(call.stow, open_covers)
+  proof the_deck_and_covers_shut_out_the_hold(call, open_covers, overhead)
+  overhead
+}
+
+// Returns what shuts the crane out of parts of the hold: the closed covers, and the boxes on deck.
+fn over_the_hold(stow: Stow, open_covers: [Size]) -> Strips {
+  claim every block: Block {
+    result.has(block) == is_over_the_hold(stow, open_covers, block)
+  }
+
+  ship = stow.ship
+  on_deck = stow.counts.keys().filter(code => ship.level_of(code.tier) == :deck)
+  opened = Set.of(open_covers)
+  var overhead = on_deck.map(code => ship.block_of(code))
+  prove every block: Block {
+    overhead.has(block) == (block.code is not none and is_over_the_hold(stow, open_covers, block))
+  } by {
+    if block.code is some(code) {
+      prove on_deck.has(code) == (stow.has(code) and ship.level_of(code.tier) == :deck)
+    }
+  }
+
+  spec deck_boxes = overhead
+  for at, cover in ship.covers {
+    invariant every block: Block {
+      overhead.has(block)
+        == (deck_boxes.has(block) or any other in 0..at {
+          ship.covers[other].block == block and not open_covers.has(other)
+        })
+    }
+
+    if not opened.has(at) { overhead.push(cover.block) }
+  }
+
+  Strips.of(overhead)
 }

@@ -32,6 +32,19 @@ spec fn is_deck_clear_over(stow: Stow, boxes: [Code]) -> Bool {
   }
 }
 
+// Whether these boxes are off the ship, and neither a cover nor a deck box shuts them out.
+spec fn are_ready_to_go_back(call: Call, boxes: [Code]) -> Bool {
+  is_deck_clear_over(call.stow, boxes) and every box in boxes {
+    call.fate_of(box) is :discharged | :set_aside and call.covers_allow(box)
+  }
+}
+
+// Whether just these covers are open. None is while the deck is worked.
+spec fn are_open_for(call: Call, level: Level, covers: [Size]) -> Bool {
+  (level == :hold or covers.is_empty())
+    and every cover: Size { call.is_open(cover) == covers.has(cover) }
+}
+
 // Whether every box that's over one of `boxes` is among them too.
 spec fn has_all_over(stow: Stow, boxes: [Code]) -> Bool {
   every box: Code, upper: Code {
@@ -216,12 +229,6 @@ proof fn a_restow_shuts_nothing_out(before: Call, after: Call, overhead: Strips,
       is_clear_of_deck_and_covers(after, place) == is_clear_of_deck_and_covers(before, place)
     }
   }
-}
-
-proof fn nothing_shuts_out_the_deck(call: Call, overhead: Strips) {
-  require every cover: Size { not call.is_open(cover) }
-  require every block: Block { not overhead.has(block) }
-  claim shuts_out(overhead, call, :deck)
 }
 
 proof fn an_unblocked_place_can_be_reached(call: Call, overhead: Strips, box: Code, place: Code) {
