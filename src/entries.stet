@@ -1,4 +1,5 @@
 // What the two input files have in common: lines of words, with comments after #.
+import unicode
 
 // What's wrong with one entry.
 pub data BadEntry { message: Text }
@@ -7,6 +8,18 @@ pub data BadEntry { message: Text }
 pub data BadFile { messages: List<Text> }
 
 pub data Entry { line_number: Int, words: List<Str> }
+
+// Unicode's line breaks. If one didn't end its line, a comment would hide the codes after it.
+fn is_line_break(character: Char) -> Bool {
+  character is '\n' | '\u{b}' | '\u{c}' | '\r' | '\u{85}' | '\u{2028}' | '\u{2029}'
+}
+
+// Adds the lines in a piece of a file that's been split only at LF and CR LF.
+pub fn add_lines(edit lines: List<Text>, piece: [u8]) {
+  // A page break between two lines doesn't add a third, so that line numbers match an editor's.
+  text = piece.trim_chars("\u{c}").utf8_lossy()
+  for line in unicode.split_where(text, is_line_break) { lines.push(line) }
+}
 
 pub spec fn words_on(line: [u8]) -> List<List<u8>> { line.cut('#').0.word_list() }
 

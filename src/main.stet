@@ -2,7 +2,6 @@
 import cli
 import io
 import system
-import unicode
 import ./calls { Call }
 import ./codes { Code }
 import ./entries { BadFile }
@@ -39,18 +38,9 @@ data Stop { exit_code: u8, messages: List<Text> }
 
 fn refuse(message: Str) -> Stop { Stop { exit_code: exit_bad_input, messages: [message] } }
 
-// Unicode's line breaks. If one didn't end its line, a comment would hide the codes after it.
-fn is_line_break(character: Char) -> Bool {
-  character is '\n' | '\u{b}' | '\u{c}' | '\r' | '\u{85}' | '\u{2028}' | '\u{2029}'
-}
-
 fn read_lines(path: Path?) -> List<Text> {
   var lines = List<Text>()
-  io.reader_or_stdin(path).each_line(line => {
-    // A page break between two lines doesn't add a third, so that line numbers match an editor's.
-    text = line.trim_chars("\u{c}").utf8_lossy()
-    for part in unicode.split_where(text, is_line_break) { lines.push(part) }
-  }) catch e {
+  io.reader_or_stdin(path).each_line(piece => entries.add_lines(edit lines, piece)) catch e {
     fail refuse("{e.unquoted()}")
   }
 
