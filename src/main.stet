@@ -6,12 +6,13 @@ import ./calls { Call }
 import ./codes { Code }
 import ./entries { BadFile }
 import ./lifts
-import ./missing_covers
+import ./missing_covers { are_covers_in_doubt }
 import ./plans
 import ./ports { Port }
 import ./problems { is_sound }
 import ./profiles
 import ./stows { Stow }
+import ./warnings { needs_a_warning }
 import ./wording
 
 // Decodes six-digit stowage positions (bay, row, tier). SHIP is a ship profile, and POSITIONS is a
@@ -29,7 +30,7 @@ type Command =
 Command is cli.Cli
 
 const exit_ok: u8 = 0
-const exit_bad_stow: u8 = 1
+const exit_needs_attention: u8 = 1  // A problem, a missing cover or a box with no place.
 const exit_bad_input: u8 = 2
 const exit_output_lost: u8 = 3
 
@@ -74,6 +75,12 @@ fn print_lines(lines: [Text]) {
   }
 }
 
+// Ends a command that has printed its answer, with any warnings about it.
+fn finish(take messages: List<Text>) -> u8 {
+  if messages.is_empty() { return exit_ok }
+  fail Stop { exit_code: exit_needs_attention, messages }
+}
+
 fn describe(stow: Stow) -> u8 {
   claim if succeeds {
     result == 0
@@ -102,7 +109,7 @@ fn check(stow: Stow) -> u8 {
   }
 
   print_lines(lines)
-  exit_bad_stow
+  exit_needs_attention
 }
 
 fn lift(stow: Stow, wanted: Code) -> u8 {
@@ -111,8 +118,7 @@ fn lift(stow: Stow, wanted: Code) -> u8 {
     fails Stop { exit_code: 2, .. }
   } else if print_lines failed _ {
     fails Stop { exit_code: 3, .. }
-  } else if is_sound(stow)
-      and not missing_covers.are_covers_in_doubt(stow.ship, [wanted] + to_lift) {
+  } else if is_sound(stow) and not are_covers_in_doubt(stow.ship, [wanted] + to_lift) {
     succeeds and result == 0
   } else {
     fails Stop { exit_code: 1, .. }
@@ -125,18 +131,7 @@ fn lift(stow: Stow, wanted: Code) -> u8 {
   if not stow.has(wanted) { fail refuse(wording.not_on_board(stow, wanted)) }
   list = lifts.lifting_list(stow, [wanted])
   print_lines(list.map(code => "{code}"))
-
-  // A problem means that the list of positions is wrong somewhere, so a box may be missing above.
-  var warnings = List<Text>()
-  problem_count = wording.problem_lines(stow).size
-  if problem_count > 0 {
-    warnings.push(wording.doubt(wording.problems_found(problem_count)))
-  }
-
-  if wording.cover_warning(stow.ship, [wanted] + list) is some(warning) { warnings.push(warning) }
-
-  if warnings.is_empty() { return exit_ok }
-  fail Stop { exit_code: exit_bad_stow, messages: warnings }
+  finish(warnings.for_lift(stow, [wanted] + list))
 }
 
 fn parse_port(name: Str) -> Port { Port.of(name) else fail refuse(ports.refusal(name)) }
@@ -157,31 +152,10 @@ fn plan_call(stow: Stow, port: Port) -> Call {
 
   problem_count = wording.problem_lines(stow).size
   if problem_count > 0 {
-    fail Stop { exit_code: exit_bad_stow, messages: [wording.problems_found(problem_count)] }
+    fail Stop { exit_code: exit_needs_attention, messages: [wording.problems_found(problem_count)] }
   }
 
   plans.plan(stow, port)
-}
-
-spec fn needs_a_warning(call: Call) -> Bool {
-  any box: Code {
-    call.fate_of(box) == :no_place
-      or (call.fate_of(box) != :untouched
-        and missing_covers.are_covers_in_doubt(call.arrival.ship, [box]))
-  }
-}
-
-fn warn_about(call: Call) {
-  claim if needs_a_warning(call) { fails Stop { exit_code: 1, .. } } else { succeeds }
-
-  proof missing_covers.doubt_comes_from_one_box(call.arrival.ship, call.taken_off())
-  var warnings = List<Text>()
-  if wording.cover_warning(call.arrival.ship, call.taken_off()) is some(warning) {
-    warnings.push(warning)
-  }
-
-  if call.without_place().first() is some(box) { warnings.push("no place for {box}") }
-  if not warnings.is_empty() { fail Stop { exit_code: exit_bad_stow, messages: warnings } }
 }
 
 fn discharge(call: Call) -> u8 {
@@ -197,8 +171,7 @@ fn discharge(call: Call) -> u8 {
   }
 
   print_lines(wording.plan_lines(call))
-  warn_about(call)
-  exit_ok
+  finish(warnings.for_call(call))
 }
 
 fn sail(call: Call) -> u8 {
@@ -214,8 +187,7 @@ fn sail(call: Call) -> u8 {
   }
 
   print_lines(wording.sailing_lines(call))
-  warn_about(call)
-  exit_ok
+  finish(warnings.for_call(call))
 }
 
 fn run() -> u8 {

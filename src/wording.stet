@@ -1,7 +1,6 @@
 // Puts places, problems and plans into words.
 import ./calls { Call, Step }
 import ./codes { Code, End }
-import ./missing_covers
 import ./problems { Gap, Overlap }
 import ./rows { Side }
 import ./ships { Ship }
@@ -77,22 +76,6 @@ pub fn problem_lines(stow: Stow) -> List<Text> {
 }
 
 pub fn problems_found(count: Int) -> Text { "check finds {count.with_noun("problem", "problems")}" }
-
-// A warning that a list may leave out boxes that are in the way.
-pub fn doubt(reason: Str) -> Text { "don't rely on this list: {reason}" }
-
-// Returns the one warning about covers, if any, for taking these boxes off.
-pub fn cover_warning(ship: Ship, boxes: [Code]) -> Text? {
-  proved require every box in boxes { ship.fits(box) }
-  claim (result is not none) == missing_covers.are_covers_in_doubt(ship, boxes)
-
-  if missing_covers.first_uncovered(ship, boxes) is some(box) {
-    return doubt("no cover is over {box}")
-  }
-
-  exposed = try missing_covers.first_exposed(ship, boxes)
-  doubt("no cover is over row {exposed.row.zero_pad(2)} in bay {exposed.bay.zero_pad(2)}")
-}
 
 fn overlap_line(overlap: Overlap) -> Text {
   bay = overlap.fore.aft_bay()
