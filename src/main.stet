@@ -158,11 +158,15 @@ fn plan_call(stow: Stow, port: Port) -> Call {
   plans.plan(stow, port)
 }
 
-fn discharge(call: Call) -> u8 {
+// What to print of a port call: its steps for `discharge`, or the positions after it for `sail`.
+type Report = steps | positions
+
+fn report_call(call: Call, report: Report) -> u8 {
+  spec lines = if report == :steps { wording.plan_lines(call) } else { wording.sailing_lines(call) }
   claim if print_lines failed _ {
     fails Stop { exit_code: 3, .. }
   } else {
-    io.printed() == listing(wording.plan_lines(call))
+    io.printed() == listing(lines)
       and if needs_a_warning(call) {
         fails Stop { exit_code: 1, .. }
       } else {
@@ -170,23 +174,11 @@ fn discharge(call: Call) -> u8 {
       }
   }
 
-  print_lines(wording.plan_lines(call))
-  finish(warnings.for_call(call))
-}
-
-fn sail(call: Call) -> u8 {
-  claim if print_lines failed _ {
-    fails Stop { exit_code: 3, .. }
-  } else {
-    io.printed() == listing(wording.sailing_lines(call))
-      and if needs_a_warning(call) {
-        fails Stop { exit_code: 1, .. }
-      } else {
-        succeeds and result == 0
-      }
+  match report {
+    :steps => print_lines(wording.plan_lines(call))
+    :positions => print_lines(wording.sailing_lines(call))
   }
 
-  print_lines(wording.sailing_lines(call))
   finish(warnings.for_call(call))
 }
 
@@ -204,13 +196,10 @@ fn run() -> u8 {
       wanted = Code.parse(digits) else fail refuse("expected six digits, not \"{digits}\"")
       lift(load(ship, positions), wanted)
     }
-    :discharge(ship, positions, name) => {
+    :discharge(ship, positions, name) | :sail(ship, positions, name) => {
       port = parse_port(name)
-      discharge(plan_call(load(ship, positions), port))
-    }
-    :sail(ship, positions, name) => {
-      port = parse_port(name)
-      sail(plan_call(load(ship, positions), port))
+      call = plan_call(load(ship, positions), port)
+      report_call(call, if command is :discharge(_, _, _) { :steps } else { :positions })
     }
   }
 }
@@ -223,10 +212,8 @@ fn main() -> u8 {
   claim every check(_) returned code { result == code }
   claim every lift(_, _) returned code { result == code }
   claim every lift(_, _) failed stop { result == stop.exit_code }
-  claim every discharge(_) returned code { result == code }
-  claim every discharge(_) failed stop { result == stop.exit_code }
-  claim every sail(_) returned code { result == code }
-  claim every sail(_) failed stop { result == stop.exit_code }
+  claim every report_call(_, _) returned code { result == code }
+  claim every report_call(_, _) failed stop { result == stop.exit_code }
   claim every plan_call(_, _) failed stop { result == stop.exit_code and print_lines never called }
   claim if parse_port failed _ { result == 2 and print_lines never called }
   claim if print_lines failed _ { result == 3 }
