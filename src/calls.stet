@@ -1,5 +1,7 @@
 // A call at one port: the steps that have been taken, and the stow that they leave. Only the
 // methods here add a step, and each makes its caller prove that the step can be done.
+part proofs/calls
+
 import ./codes { Code }
 import ./ports { Port }
 import ./problems { is_sound }
@@ -38,9 +40,7 @@ pub type Call {
     }
   }
 
-  claim every code, _ in @stow.counts {
-    any box: Code { place_after(@arrival, @steps, box) == code }
-  }
+  claim every code, _ in @stow.counts { is_taken_after(@arrival, @steps, code) }
   claim every a: Code, b: Code {
     if place_after(@arrival, @steps, a) is some(place)
         and place_after(@arrival, @steps, b) == place {
@@ -92,6 +92,10 @@ spec fn place_after(arrival: Stow, steps: [Step], box: Code) -> Code? {
     :put_back(place) => place
     else => none
   }
+}
+
+spec fn is_taken_after(arrival: Stow, steps: [Step], place: Code) -> Bool {
+  any box: Code { place_after(arrival, steps, box) == place }
 }
 
 spec fn is_open_after(steps: [Step], cover: Size) -> Bool {
@@ -150,14 +154,9 @@ pub fn Call.take_off(edit self, box: Code) {
 
   @stow.remove(box)
   proof problems.a_free_box_holds_nothing_up(old @stow, @stow, box)
-  @steps.push(if @arrival.is_for(box, @port) { :discharge(box) } else { :set_aside(box) })
-  prove every other: Code {
-    other == box or fate_after(@steps, other) == fate_after(old @steps, other)
-  }
-
-  prove every cover: Size {
-    is_open_after(@steps, cover) == is_open_after(old @steps, cover)
-  }
+  step: Step = if @arrival.is_for(box, @port) { :discharge(box) } else { :set_aside(box) }
+  add_step(edit @steps, step)
+  proof a_move_frees_no_other_place(@arrival, old @steps, @steps, box)
 }
 
 pub fn Call.open(edit self, cover: Size) {
@@ -169,8 +168,7 @@ pub fn Call.open(edit self, cover: Size) {
 
   claim every box: Code { @fate_of(box) == (old self).fate_of(box) }
 
-  @steps.push(:open(cover))
-  prove every other: Code { fate_after(@steps, other) == fate_after(old @steps, other) }
+  add_step(edit @steps, :open(cover))
 }
 
 pub fn Call.close(edit self, cover: Size) {
@@ -182,8 +180,7 @@ pub fn Call.close(edit self, cover: Size) {
 
   claim every box: Code { @fate_of(box) == (old self).fate_of(box) }
 
-  @steps.push(:close(cover))
-  prove every other: Code { fate_after(@steps, other) == fate_after(old @steps, other) }
+  add_step(edit @steps, :close(cover))
 }
 
 pub fn Call.put_back(edit self, box: Code, place: Code) {
@@ -205,25 +202,8 @@ pub fn Call.put_back(edit self, box: Code, place: Code) {
   @stow.add(place, @arrival.ports_of(box).first()) catch _ { panic("a free place is on the ship") }
   proof restows.a_restow_keeps_the_stow_sound(old @stow, @stow, moved, place)
   prove @stow.ports_of(place) == @arrival.ports_of(box)
-  @steps.push(:put_back(box, place))
-  prove every other: Code {
-    other == box or fate_after(@steps, other) == fate_after(old @steps, other)
-  }
-
-  prove every cover: Size {
-    is_open_after(@steps, cover) == is_open_after(old @steps, cover)
-  }
-
-  prove place_after(@arrival, @steps, box) == place
-  prove every other: Code {
-    other == box or place_after(@arrival, @steps, other) == place_after(@arrival, old @steps, other)
-  }
-
-  prove every code, _ in old @stow.counts {
-    any other: Code { place_after(@arrival, @steps, other) == code }
-  }
-
-  prove every code, _ in @stow.counts { code == place or (old @stow).has(code) }
+  add_step(edit @steps, :put_back(box, place))
+  proof a_move_frees_no_other_place(@arrival, old @steps, @steps, box)
 }
 
 pub fn Call.leave_on_quay(edit self, box: Code) {
@@ -233,14 +213,21 @@ pub fn Call.leave_on_quay(edit self, box: Code) {
   claim every other: Code { other == box or @fate_of(other) == (old self).fate_of(other) }
   claim every cover: Size { @is_open(cover) == (old self).is_open(cover) }
 
-  @steps.push(:no_place(box))
-  prove every other: Code {
-    other == box or fate_after(@steps, other) == fate_after(old @steps, other)
+  add_step(edit @steps, :no_place(box))
+}
+
+// A step changes nothing for the boxes and covers that it doesn't name.
+fn add_step(edit steps: List<Step>, step: Step) {
+  claim steps == old steps + [step]
+  claim every box: Code {
+    step.names_box(box) or fate_after(steps, box) == fate_after(old steps, box)
   }
 
-  prove every cover: Size {
-    is_open_after(@steps, cover) == is_open_after(old @steps, cover)
+  claim every cover: Size {
+    step.names_cover(cover) or is_open_after(steps, cover) == is_open_after(old steps, cover)
   }
+
+  steps.push(step)
 }
 
 // Returns the boxes that were discharged or set aside, in the order of their steps.
