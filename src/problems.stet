@@ -67,6 +67,10 @@ pub spec fn is_held_up(stow: Stow, code: Code, end: End) -> Bool {
   }
 }
 
+pub spec fn has_both_ends_held_up(stow: Stow, code: Code) -> Bool {
+  is_held_up(stow, code, :fore) and is_held_up(stow, code, :aft)
+}
+
 // A box on board is known to fit, which is quicker to test.
 fn is_a_place(stow: Stow, code: Code) -> Bool { stow.has(code) or stow.ship.misfit(code) is none }
 
@@ -87,15 +91,14 @@ pub fn gap_under(stow: Stow, code: Code, end: End) -> Gap? {
 
 pub fn is_supported(stow: Stow, code: Code) -> Bool {
   require is_a_place(stow, code)
-  claim result == (is_held_up(stow, code, :fore) and is_held_up(stow, code, :aft))
+  claim result == has_both_ends_held_up(stow, code)
 
   gap_under(stow, code, :fore) is none and gap_under(stow, code, :aft) is none
 }
 
 pub fn unsupported(stow: Stow) -> List<Code> {
   claim every code: Code {
-    result.has(code)
-      == (stow.has(code) and not (is_held_up(stow, code, :fore) and is_held_up(stow, code, :aft)))
+    result.has(code) == (stow.has(code) and not has_both_ends_held_up(stow, code))
   }
 
   claim result.all_distinct(code => code)
@@ -111,8 +114,7 @@ pub spec fn collide(a: Code, b: Code) -> Bool {
 pub spec fn is_sound(stow: Stow) -> Bool {
   every code, count in stow.counts {
     count == 1
-      and is_held_up(stow, code, :fore)
-      and is_held_up(stow, code, :aft)
+      and has_both_ends_held_up(stow, code)
       and every other, _ in stow.counts { not collide(code, other) }
   }
 }

@@ -1,7 +1,7 @@
 // Where a box that was set aside goes back.
 import ./blocks { Strips }
 import ./codes { Code, End, TwoDigits, fills, share_a_bay }
-import ./problems { is_held_up, is_sound }
+import ./problems { has_both_ends_held_up, is_held_up, is_sound }
 import ./rows
 import ./ships { Ship }
 import ./stows { Stow }
@@ -9,10 +9,7 @@ import ./stows { Stow }
 // Returns the lowest free place in the bay, row and level of `code`, if a box is supported there.
 pub fn place_in_row(stow: Stow, code: Code) -> Code? {
   claim every place: Code {
-    (result == place)
-      == (is_lowest_free(stow, code, place)
-        and is_held_up(stow, place, :fore)
-        and is_held_up(stow, place, :aft))
+    (result == place) == (is_lowest_free(stow, code, place) and has_both_ends_held_up(stow, place))
   }
 
   place = try lowest_free(stow, code)
@@ -96,8 +93,7 @@ pub spec fn is_lowest_free(stow: Stow, code: Code, place: Code) -> Bool {
 // Whether `place` is the lowest free one of some row in the bay and level of `code`, and supported.
 pub spec fn is_place_for(stow: Stow, code: Code, place: Code) -> Bool {
   is_lowest_free(stow, Code { ..code, row: place.row }, place)
-    and is_held_up(stow, place, :fore)
-    and is_held_up(stow, place, :aft)
+    and has_both_ends_held_up(stow, place)
 }
 
 pub spec fn is_unblocked_place(stow: Stow, code: Code, overhead: Strips, place: Code) -> Bool {
@@ -149,7 +145,7 @@ pub proof fn the_own_row_is_nearest(ship: Ship, code: Code, other: TwoDigits) {
 
 pub proof fn a_restow_keeps_the_stow_sound(before: Stow, after: Stow, code: Code, place: Code) {
   require is_sound(before), identical(after.ship, before.ship), is_free_for(before, code, place)
-  require is_held_up(before, place, :fore), is_held_up(before, place, :aft)
+  require has_both_ends_held_up(before, place)
   require after.counts.get(place) == 1
   require every other: Code {
     other == place or after.counts.get(other) == before.counts.get(other)
