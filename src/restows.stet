@@ -60,6 +60,7 @@ pub fn nearest_place(
 
   has_center_row = stow.ship.has_center_row_at(code)
   while rows_left.min_by(row => (rows.distance(code.row, row, has_center_row), row)) is some(row) {
+    // Only rows with no place are dropped, so the first place that's found is the nearest.
     invariant has_every_row_left(stow, code, overhead, rows_left)
 
     if place_in_row(stow, Code { ..code, row }) is some(place)

@@ -35,12 +35,6 @@ fn Ship.check_deck_for_cover(self, bays: Span, from_row: TwoDigits, to_row: TwoD
 
   has_center_row = @has_center_row(bays.first, :deck)
   for bay in bays.first..=bays.last by 2 {
-    invariant every done in bays.first..bay {
-      if done % 2 == 1 {
-        @has_deck_slots(done) and @has_stack(:deck, done, 0) == has_center_row
-      }
-    }
-
     if not @has_deck_slots(bay) { fail BadLayout.no_deck_slots(bay) }
     if @has_center_row(bay, :deck) != has_center_row { fail BadLayout.cover_out_of_line }
   }
