@@ -1,11 +1,32 @@
 # Container Slot Codes
 
-`slots` decodes six-digit stowage positions (bay, row, tier) into places on a ship. It reports
-overlaps and unsupported boxes, lists the boxes to lift off to reach one, and plans a port call.
+`slots` is a command for a ship's officer, who sees each container's position as a six-digit code.
+Given a profile of the ship and a list of those codes, it says in words where each box is, reports
+boxes that overlap or have nothing to stand on, and lists the boxes to lift off to reach one. It
+also plans the crane's work at a port.
 
-Build it with `stet build`, which writes tmp/main. The examples call that `slots`.
+## Reading a code
+A code has two digits each for the bay, the row and the tier.
 
-    $ slots describe examples/feeder.ship examples/loaded.txt
+- **The bay** counts from the bow. A short box takes an odd bay. A long box fills two odd bays, and
+  goes by the even number between them.
+- **The row** counts outward from the centerline, with odd numbers to starboard and even ones to
+  port. Seen from astern, rows run 04, 02, 00, 01, 03, though there isn't always a center row 00.
+- **The tier** counts upward in even numbers. The profile says which tiers are in the hold and which
+  are on deck. On the sample ship, the hold's begin at 02 and the deck's at 82.
+
+So 020182 is bay 02, row 01 and tier 82. That's a long box in bays 01 and 03, in the first row to
+starboard and the first tier on deck.
+
+## Running it
+Build it from the top of this project, and run the examples there too. They use the sample ship and
+lists in examples/.
+
+    stet build -o slots
+
+`describe` says where each box is, and what's beside it.
+
+    $ ./slots describe examples/feeder.ship examples/loaded.txt
     010002: short box in bay 01, center row, 1st tier in the hold; nothing to port, nothing to starboard
     030002: short box in bay 03, center row, 1st tier in the hold; nothing to port, nothing to starboard
     020004: long box in bays 01 and 03, center row, 2nd tier in the hold; nothing to port, nothing to starboard
@@ -13,25 +34,78 @@ Build it with `stet build`, which writes tmp/main. The examples call that `slots
     020184: long box in bays 01 and 03, 1st row to starboard, 2nd tier on deck; nothing to port, nothing to starboard
     010282: short box in bay 01, 1st row to port, 1st tier on deck; nothing to port, 020182 to starboard
 
-    $ echo 020182 030182 050282 060284 | slots check examples/feeder.ship -
+`check` reports overlaps and unsupported boxes. Here `-` has it read the list from standard input.
+
+    $ echo 020182 030182 050282 060284 | ./slots check examples/feeder.ship -
     overlap: 020182 and 030182 both take up bay 03
     unsupported: 060284 has nothing under its aft end in bay 07
 
-    $ slots lift examples/feeder.ship examples/loaded.txt 030002
+`lift` lists the boxes that are in the way of the one that you name, in the order to lift them off.
+
+    $ ./slots lift examples/feeder.ship examples/loaded.txt 030002
     020184
     010282
     020182
     020004
 
-It exits with 0 if all is well, 1 if a command other than `describe` finds an overlap or an
-unsupported box, or warns of a missing cover or a box with no place, 2 for a bad command line or
-input, and 3 if its output couldn't be written. A closed pipe, as after `| head`, ends it quietly
-with 141.
+`discharge` prints the steps that take a port's boxes off. The list gives each box's port after its
+code, as in `020002:NLRTM`, and a box without a port stays on board.
+
+    $ ./slots discharge examples/feeder.ship examples/voyage.txt NLRTM
+    set aside 020384
+    set aside 010482
+    discharge 020382
+    open cover bays 01-03 from row 04 to row 03
+    discharge 020006
+    set aside 020004
+    discharge 020002
+    put back 020004 at 020002
+    close cover bays 01-03 from row 04 to row 03
+    put back 010482 at 010482
+    put back 020384 at 020382
+    set aside 060186
+    discharge 060184
+    discharge 060182
+    put back 060186 at 060182
+    total: discharge 5, set aside 4, open 1
+
+`sail` prints the positions after those steps, ready for the next port.
+
+    $ ./slots sail examples/feeder.ship examples/voyage.txt NLRTM
+    010482
+    020002:DEHAM
+    020382:BEANR
+    020582:DEHAM
+    060002:DEHAM
+    060182:DEHAM
+
+The command exits with 0 if all is well. It exits with 1 if the answer needs your attention, because
+of an overlap, an unsupported box, a missing cover or a box with no place, though `describe` never
+does. It exits with 2 for a bad command line or input, and with 3 if its output couldn't be written.
+A closed pipe, as after `| head`, ends it quietly with 141.
+
+## Limits to know about
+- **Don't save `sail`'s list over its own input.** In `./slots sail ship list NLRTM > list`, the
+  shell empties the file before it's read, and the list is lost. Save it under a new name.
+- **Check `sail`'s exit code before you use its list.** A `sail` that's refused prints its reason on
+  standard error, and nothing else. The next command would read that as a sound, empty list.
+- **`sail` drops the list's comments.** A container's number or a note on its cargo isn't carried to
+  the next port.
+- **Both files are read as UTF-8.** Bytes in a comment that aren't UTF-8 are ignored, and don't end
+  its line. So another encoding's line break can leave codes hidden in a comment.
+- **`no place` doesn't always mean that a box can't fit.** The plan opens no cover just to make
+  room, and gives each box its nearest place even if a later one then has none. Opening another
+  cover, or choosing another row for an earlier box, may help.
+- **Two covers that share a row each reach across all of it,** wherever their real seam is. So in
+  the bays that they share, a box under any part of that row needs both covers opened.
+- **A cover that's left out of the profile doesn't always bring a warning,** as "A missing cover"
+  explains below.
 
 ## The two files
 In both, `#` begins a comment. **The positions** are codes, with spaces or line breaks between them.
 Give `-` to read them from standard input. A code may carry its port, as in `020182:NLRTM`. A port
 is two letters A–Z, and then three of A–Z or 0–9. Only `discharge` and `sail` use it.
+
 **The ship profile** has lines like these, in any order:
 
     hold bays 01-07 rows 00-02 tiers 02-06
@@ -61,36 +135,7 @@ is two letters A–Z, and then three of A–Z or 0–9. Only `discharge` and `sa
   refused. It takes one number, and the ship has to have slots in both bays beside it. Those bays
   and the covers are unaffected, and giving it twice is harmless.
 
-## A port call
-`discharge` prints the steps that take a port's boxes off, and `sail` the positions after them,
-ready for the next port. A box without a port stays on board.
-
-    $ slots discharge examples/feeder.ship examples/voyage.txt NLRTM
-    set aside 020384
-    set aside 010482
-    discharge 020382
-    open cover bays 01-03 from row 04 to row 03
-    discharge 020006
-    set aside 020004
-    discharge 020002
-    put back 020004 at 020002
-    close cover bays 01-03 from row 04 to row 03
-    put back 010482 at 010482
-    put back 020384 at 020382
-    set aside 060186
-    discharge 060184
-    discharge 060182
-    put back 060186 at 060182
-    total: discharge 5, set aside 4, open 1
-
-    $ slots sail examples/feeder.ship examples/voyage.txt NLRTM
-    010482
-    020002:DEHAM
-    020382:BEANR
-    020582:DEHAM
-    060002:DEHAM
-    060182:DEHAM
-
+## How a port call is planned
 A box that `lift` would list for one of the port's boxes is set aside on the quay, and a cover is
 opened if it's over a box that leaves the hold. Boxes and covers that move and share a short bay,
 directly or through others, make a *section*. The crane finishes each section before the next, from
@@ -145,7 +190,7 @@ open, or has a row that's wholly under the deck beside its hatch, gets it too. `
 example, a cover may leave out a deck row and yet be over half of each hold row.
 
 ## What's proved, and what's tested
-Proved, for any profile and any list of positions, once they've been split into lines:
+These are proved for any profile and any list of positions, once they've been split into lines:
 - **The ship.** If a profile is accepted, the ship has just the slots, covers and bulkheads that its
   lines give. Each cover spans its line's bays, and in each of them reaches to the outer sides of
   its two rows, however the deck narrows. Every slot in the hold is below every slot on deck, and
@@ -190,20 +235,19 @@ Proved, for any profile and any list of positions, once they've been split into 
 In all of these, a cover is one that the profile gives. If one is forgotten, a list or a plan may
 not work on the real ship, and there isn't always a warning (see "A missing cover").
 
-The proofs stop there, and these are only tested:
-- Reading the command line, reading the files and splitting them into lines, and handing the right
-  ones to the right command.
-- Which profiles are accepted. That's proved of a line's numbers, but not of how it's spelled.
-- Which names are ports.
-- What each line of output and each error says, including the codes, the ports, the covers' names,
-  the totals, the line numbers and the "2nd tier" in it, and what `check` prints when it finds no
-  problems.
-- What the warnings say, their order, and which box or row they name.
-- Which of the workable orders a plan takes, that it opens no cover without need, and the order of
-  `sail`'s lines.
-- That a box with no place in its own row waits for the others, and so never takes the place of one
-  that could have kept its row.
-- The order in which the waiting boxes go back.
+The proofs stop there. The rest is only tested:
+- **Input.** Tests check that the command line is read, that the files are read and split into
+  lines, and that the right files go to the right command. They also check which names are ports,
+  and which profiles are accepted. That last is proved of a line's numbers, but not of its spelling.
+- **Wording.** Tests check what each line of output and each error says, including the codes, the
+  ports, the covers' names, the totals, the line numbers and the "2nd tier" in it, and what `check`
+  prints when it finds no problems.
+- **Warnings.** Tests check what the warnings say, their order, and which box or row they name.
+- **A plan's order.** Tests check which of the workable orders a plan takes, that it opens no cover
+  without need, and the order of `sail`'s lines.
+- **Waiting boxes.** Tests check that a box with no place in its own row waits for the others, and
+  so never takes the place of one that could have kept its row. They also check the order in which
+  the waiting boxes go back.
 
 All five commands are also compared with a simple grid model, on generated ships and stows. Those
 have stacks that begin at different tiers, a center row in only some bays, bulkheads, decks that
@@ -213,6 +257,15 @@ with several sections, with boxes that go back lower or in another row, with pla
 over and with boxes that have no place. The model also says which `cover` lines should be refused.
 The commands are run on the largest ship that six digits can number, too.
 
-Checked at run time, with a panic if a bug broke them: that a ship gets no stacks after its first
-cover, that only a box on board is asked for its neighbors, and that only a place on the ship is
+Three rules are checked at run time, with a panic if a bug broke them. A ship gets no stacks after
+its first cover, only a box on board is asked for its neighbors, and only a place on the ship is
 asked for its support or has a box put back in it.
+
+## Working on it
+src/main.stet is the command, and each other file in src/ begins by saying what it's for. The tests
+in src/main.tests and src/commands/ run whole commands, on the ships in src/commands/fixtures.tests.
+The scripts in test/ run the built program. NOTES.md has the rules that every change has to keep.
+These two commands check the proofs and run all the tests:
+
+    stet prove --thorough
+    stet test --thorough --scripts
