@@ -37,7 +37,8 @@
 - In both files, a line and its comment end with CR LF or any one of Unicode's line breaks: LF, VT,
   FF, CR, NEL, LS or PS. A page break (FF) that's next to an LF or a CR LF doesn't count as a line.
 - A code that's listed more than once is an overlap. It's described and lifted only once.
-- An empty list of positions is sound, so `check` says "no problems in 0 boxes" and exits with 0.
+- For an empty list, `check` says "no problems in 0 boxes". A list that was cut short just after a
+  code isn't noticed.
 - A box stands on its corner posts. So a short box on a long one is unsupported, and so is a long
   box that's staggered over two other long ones. A long box on two short ones is supported.
 - Only the box with the gap under it is called unsupported, and not the boxes on top of it.
@@ -47,15 +48,14 @@
 - A long box is refused if only one of its two bays has a center row at its level.
 - "2nd tier on deck" counts from the ship's lowest deck tier, and likewise in the hold, even where
   the box's own stack begins higher.
-- `describe` keeps the listed order, and exits with 0 even if the stow has problems. `check` prints
-  repeated codes, then other overlaps, then unsupported boxes.
+- `describe` keeps the listed order. `check` prints repeated codes, then other overlaps, then
+  unsupported boxes.
 - A lifting list leaves out the wanted box and the hatch covers, so it's empty for a box that's
   free. Within a tier it goes by code. A box that's above a gap is still in the way.
 - A cover's refusal names a row that none of its bays has, if there is one, before a bay that has no
   deck slots.
-- Covers that share a row are lifted separately.
+- Opening a cover doesn't open another just because they share a row.
 - If the stow has a problem anywhere, `lift` still prints its list, but warns and exits with 1.
-  That warning comes before the one about a cover.
 - `lift` needs the box's own code. Given 010182 where 020182 stands, it refuses and names that box.
 - The code that's given to `lift` on the command line takes no port.
 - A code that's listed twice has the ports of both listings, so a call at either is refused for the
@@ -64,8 +64,3 @@
   `sail` too.
 - A row that a bay lacks still counts toward nearness, since it leaves a gap of its width. The
   center row is the exception, and counts only where the box's bay and level have one.
-- A waiting box takes its nearest place even if a later one then has none.
-- Each of two covers that share a row reaches across all of that row.
-- `sail` drops the list's comments. When it refuses its input it prints nothing, which another
-  command would read as a sound, empty list.
-- Bytes in a comment that aren't UTF-8 are ignored, and don't end its line.
